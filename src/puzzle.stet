@@ -1,0 +1,108 @@
+// A puzzle that's known to be fair. `certify` is the only way to make one, so the search that
+// proposes puzzles needs no proof of its own.
+import ./chains { Chain }
+import ./facts { Fact, find_timeline, holds }
+
+pub type Grade = easy | medium | hard
+
+pub data Draft {
+  grade: Grade,
+  facts: List<Fact>,         // One for each scrap, in the sheet's order.
+  ground_rules: List<Fact>,  // What a pupil may assume without being told by a scrap.
+  culprit: Size,
+  correction: Fact,  // What the culprit should have said.
+  truth: List<Int>,
+  chains: List<Chain>,
+}
+
+spec fn all_hold(facts: [Fact], years: [Int]) -> Bool {
+  every fact in facts { holds(fact, years) }
+}
+
+spec fn rest_hold(facts: [Fact], removed: Int, years: [Int]) -> Bool {
+  every scrap, fact in facts { scrap == removed or holds(fact, years) }
+}
+
+spec fn can_agree(a: Fact, b: Fact, ground_rules: [Fact]) -> Bool {
+  any years: List<Int> {
+    holds(a, years) and holds(b, years) and all_hold(ground_rules, years)
+  }
+}
+
+// Each claim takes the harder side on the ground rules: the clashes don't need them, and the
+// timelines obey them.
+pub type Puzzle { pub readonly draft: Draft }
+  // The scraps can't all be true.
+  claim every years: List<Int> { not all_hold(@draft.facts, years) }
+
+  // Without the culprit, the rest are true of the key's timeline, and so is the correction.
+  claim @draft.culprit < @draft.facts.size
+  claim rest_hold(@draft.facts, @draft.culprit, @draft.truth)
+  claim all_hold(@draft.ground_rules, @draft.truth) and holds(@draft.correction, @draft.truth)
+
+  // Nobody who blames another scrap is right too.
+  claim every other in 0..@draft.facts.size {
+    other == @draft.culprit or every years: List<Int> { not rest_hold(@draft.facts, other, years) }
+  }
+
+  // Above the easiest grade, no two scraps clash by themselves.
+  claim @draft.grade == :easy or every a in @draft.facts {
+    every b in @draft.facts { can_agree(a, b, @draft.ground_rules) }
+  }
+
+  // No timeline fits all the scraps of a chain in the key.
+  claim every chain in @draft.chains { cannot_hold(chain, @draft.facts) }
+
+spec fn cannot_hold(chain: Chain, facts: [Fact]) -> Bool {
+  every years: List<Int> {
+    any step in chain.steps {
+      step.scrap < facts.size and not holds(facts[step.scrap], years)
+    }
+  }
+}
+
+pub type Flaw = wrong_timeline | no_clash | other_suspect | pair_clashes
+
+pub fn certify(draft: Draft) -> Puzzle {
+  claim if succeeds { result.draft == draft }
+
+  if not has_true_timeline(draft) { fail Flaw.wrong_timeline }
+  if draft.chains.is_empty() { fail Flaw.no_clash }
+  if not draft.chains.all(chain => chain.is_clash(draft.facts)) { fail Flaw.no_clash }
+
+  for other in 0..draft.facts.size {
+    is_cleared = draft.chains.any(chain => not chain.relies_on(other))
+    if other != draft.culprit and not is_cleared { fail Flaw.other_suspect }
+  }
+
+  if draft.grade != :easy and not all_pairs_agree(draft) { fail Flaw.pair_clashes }
+  Puzzle { draft }
+}
+
+fn has_true_timeline(draft: Draft) -> Bool {
+  for scrap, fact in draft.facts {
+    if scrap != draft.culprit and not fact.is_true(draft.truth) { return false }
+  }
+
+  draft.culprit < draft.facts.size
+    and draft.correction.is_true(draft.truth)
+    and draft.ground_rules.all(rule => rule.is_true(draft.truth))
+}
+
+fn all_pairs_agree(draft: Draft) -> Bool {
+  claim if result {
+    every a in draft.facts {
+      every b in draft.facts { can_agree(a, b, draft.ground_rules) }
+    }
+  }
+
+  draft.facts.all(
+    a => draft.facts.all(b => pair_agrees(a, b, draft.ground_rules, draft.truth.size))
+  )
+}
+
+fn pair_agrees(a: Fact, b: Fact, ground_rules: [Fact], date_count: Size) -> Bool {
+  claim if result { can_agree(a, b, ground_rules) }
+
+  find_timeline(ground_rules + [a, b], date_count) is not none
+}

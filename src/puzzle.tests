@@ -1,0 +1,59 @@
+import ./chains { find_clashes }
+
+const truth: List<Int> = [0, 400, 410, 420]
+
+// The first fact is the false one.
+fn draft_of(grade: Grade, facts: [Fact]) -> Draft {
+  Draft {
+    grade,
+    facts,
+    ground_rules: [:before(1, 3)],
+    culprit: 0,
+    correction: :exactly(1, 2, 10),
+    truth,
+    chains: find_clashes(facts, 0, truth),
+  }
+}
+
+const fair: List<Fact> = [
+  :exactly(1, 2, 14),
+  :dated(1, 400),
+  :dated(2, 410),
+  :exactly(1, 3, 20),
+  :exactly(2, 3, 10),
+]
+
+test "a puzzle with two separate chains is accepted" {
+  expect certify(draft_of(each(Grade.all), fair)).draft.facts == fair
+}
+
+test "a puzzle is refused if another scrap could be blamed" {
+  expect certify(draft_of(:easy, fair[..4])) fails :other_suspect
+}
+
+test "a puzzle is refused if nothing clashes" {
+  expect certify(draft_of(:easy, fair[..2])) fails :no_clash
+  expect certify(Draft {
+    ..draft_of(:easy, fair),
+    facts: [:exactly(1, 2, 10)] + fair[1..],
+  }) fails :no_clash
+}
+
+test "a puzzle is refused if its key is wrong" {
+  draft = draft_of(:easy, fair)
+  expect certify(Draft { ..draft, culprit: each(1, 5) }) fails :wrong_timeline
+  expect certify(Draft { ..draft, truth: [0, 400, 410, 421] }) fails :wrong_timeline
+  expect certify(Draft { ..draft, correction: :exactly(1, 2, 11) }) fails :wrong_timeline
+  expect certify(Draft { ..draft, ground_rules: [:before(3, 1)] }) fails :wrong_timeline
+}
+
+test "only the easiest grade may have two scraps that clash" {
+  direct = fair + [:exactly(1, 2, 10)]
+  expect certify(draft_of(:easy, direct)).draft.facts == direct
+  expect certify(draft_of(each(:medium, :hard), direct)) fails :pair_clashes
+}
+
+test "two scraps count as a clash even if it takes a ground rule to see it" {
+  // With date 3 after date 1, date 2 can't be both 25 years before date 1 and 10 before date 3.
+  expect certify(draft_of(:medium, [:exactly(2, 1, 25)] + fair[1..])) fails :pair_clashes
+}
