@@ -1,0 +1,26 @@
+const cast = Cast { reigns: 4, voyages: 1, buildings: 1, events: 3 }
+
+fn invent_from(seed: Int) -> Kingdom {
+  var rng = random.new(seed)
+  invent(edit rng, cast)
+}
+
+test "a kingdom has its whole cast, with no name used twice" (seed: Int) {
+  kingdom = invent_from(seed)
+  expect Set.of(kingdom.subjects.map(subject => subject.name)).size == 9
+  expect kingdom.reigns().size == 4 and kingdom.spans().size == 6
+  expect every date in 1..kingdom.years.size { not kingdom.subjects_at(date).is_empty() }
+}
+
+test "each ruler is crowned as the last one dies, and everything happens in their time" (
+  seed: Int,
+) {
+  kingdom = invent_from(seed)
+  reigns = kingdom.reigns()
+  for at in 1..reigns.size { expect reigns[at].first == reigns[at - 1].last }
+  for date in 1..kingdom.years.size {
+    expect Fact.during(date, reigns[0].first, reigns[3].last).is_true(kingdom.years)
+  }
+
+  expect kingdom.ground_rules().all(rule => rule.is_true(kingdom.years))
+}
