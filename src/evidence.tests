@@ -1,0 +1,30 @@
+import ./kingdom { Cast, invent }
+
+const cast = Cast { reigns: 3, voyages: 1, buildings: 1, events: 1 }
+
+test "what's drawn is true, and exact only if that was asked for" (seed: Int) {
+  var rng = random.new(seed)
+  realm = invent(edit rng, cast)
+  for _ in 0..10 {
+    exact = exact_fact(edit rng, realm)
+    loose = loose_fact(edit rng, realm)
+    expect exact.is_true(realm.years) and exact.is_exact()
+    expect loose.is_true(realm.years) and not loose.is_exact()
+  }
+}
+
+test "a mistake isn't absurd by itself" (seed: Int) {
+  var rng = random.new(seed)
+  realm = invent(edit rng, cast)
+  for _ in 0..10 {
+    for fact in [exact_fact(edit rng, realm), loose_fact(edit rng, realm)] {
+      mistake = falsify(edit rng, realm, fact) else continue
+      expect facts.find_timeline(realm.ground_rules() + [mistake], realm.years.size) is not none
+    }
+  }
+}
+
+expect overlap(:exactly(1, 2, 5), :before(2, 1))
+expect overlap(:exactly(1, 4, 5), :during(4, 1, 2))
+expect not overlap(:exactly(1, 2, 5), :during(4, 1, 2))
+expect not overlap(:dated(1, 400), :dated(2, 400))
