@@ -76,6 +76,9 @@ pub fn falsify(edit rng: Rng, kingdom: Kingdom, fact: Fact) -> Fact? {
     }
   }
 
+  // No true statement has so wide a gap, so it would give itself away.
+  if mistake is :exactly(_, _, gap) | :at_least(_, _, gap) and gap > widest_gap { return none }
+
   if mistake.is_true(kingdom.years) { none } else { mistake }
 }
 

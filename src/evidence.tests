@@ -24,6 +24,13 @@ test "a mistake isn't absurd by itself" (seed: Int) {
   }
 }
 
+test "a false gap is no wider than a true one can be" {
+  var rng = random.new(each(0..20))
+  realm = Kingdom { name: "Ashland", subjects: [], years: [0, 400, 428] }
+  expect falsify(edit rng, realm, :at_least(1, 2, 25)) is none
+  if falsify(edit rng, realm, :exactly(1, 2, 28)) is some(:exactly(_, _, gap)) { expect gap < 28 }
+}
+
 expect overlap(:exactly(1, 2, 5), :before(2, 1))
 expect overlap(:exactly(1, 4, 5), :during(4, 1, 2))
 expect not overlap(:exactly(1, 2, 5), :during(4, 1, 2))
