@@ -1,0 +1,40 @@
+const realm = Kingdom {
+  name: "Ashland",
+  subjects: [
+    Subject { kind: :reign, name: "King Ivo", first: 1, last: 2 },
+    Subject { kind: :reign, name: "Queen Una", first: 2, last: 3 },
+    Subject { kind: :voyage, name: "the Heron", first: 4, last: 5 },
+    Subject { kind: :building, name: "Elmby Abbey", first: 6, last: 7 },
+    Subject { kind: :event(:flood), name: "The flood", first: 8, last: 8 },
+  ],
+  years: [0, 400, 421, 440, 405, 406, 410, 430, 415],
+}
+
+fn plain(fact: Fact) -> Text {
+  sentence(realm, fact, Style { is_turned: false, names_death: false })
+}
+
+fn turned(fact: Fact) -> Text {
+  sentence(realm, fact, Style { is_turned: true, names_death: true })
+}
+
+expect plain(:dated(2, 421)) == "Queen Una was crowned in the year 421."
+expect turned(:dated(2, 421)) == "In the year 421, King Ivo died."
+expect plain(:exactly(1, 2, 21)) == "King Ivo reigned for twenty-one years."
+expect turned(:exactly(4, 5, 1)) == "The voyage of the Heron lasted one year."
+expect plain(:exactly(6, 7, 20)) == "Elmby Abbey took twenty years to build."
+expect plain(:exactly(4, 8, 10)) == "The Heron set sail ten years before the great flood came."
+expect turned(:exactly(4, 8, 10)) == "Ten years after the Heron set sail, the great flood came."
+
+expect plain(:exactly(5, 6, 0))
+  == "The Heron came home in the same year that Elmby Abbey was begun."
+
+expect turned(:at_least(8, 3, 25))
+  == "At least twenty-five years after the great flood came, Queen Una died."
+
+expect turned(:soon_after(6, 8, 5))
+  == "The great flood came after Elmby Abbey was begun, but by five years at most."
+
+expect turned(:before(1, 7)) == "Elmby Abbey was finished after King Ivo was crowned."
+expect plain(:during(8, 1, 2)) == "The great flood came during the reign of King Ivo."
+expect turned(:during(2, 6, 7)) == "During the building of Elmby Abbey, King Ivo died."
