@@ -106,7 +106,7 @@ fn add_evidence(edit rng: Rng, realm: Kingdom, recipe: Recipe, start: [Fact]) ->
   for _ in 0..draws_per_kingdom {
     fact = any_fact(edit rng, realm, 0.75)
     if all.any(other => overlap(other, fact)) { continue }
-    left = count_suspects(all + [fact], realm, recipe) else continue
+    left = count_suspects(copy all + [fact], realm, recipe) else continue
     if left == suspect_count and suspect_count > 1 { continue }
 
     all.push(fact)

@@ -28,7 +28,10 @@ fn years_in_words(gap: Int) -> Text {
   if gap == 1 { "one year" } else { "{in_words(gap)} years" }
 }
 
-pub fn capitalized(text: Str) -> Text { text[..1].upper_ascii() + text[1..] }
+pub fn capitalized(text: Str) -> Text {
+  initial = text.first_bytes(1)
+  initial.upper_ascii() + text[initial.size..]
+}
 
 // Returns what happened to the subject at one of its dates, as in "the Heron set sail".
 pub fn clause(subject: Subject, date: Date) -> Text {

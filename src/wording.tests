@@ -38,3 +38,5 @@ expect turned(:soon_after(6, 8, 5))
 expect turned(:before(1, 7)) == "Elmby Abbey was finished after King Ivo was crowned."
 expect plain(:during(8, 1, 2)) == "The great flood came during the reign of King Ivo."
 expect turned(:during(2, 6, 7)) == "During the building of Elmby Abbey, King Ivo died."
+
+expect capitalized("") == "" and capitalized("the Heron") == "The Heron"
