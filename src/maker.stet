@@ -2,7 +2,7 @@
 import random { Rng }
 import ./chains { Chain, find_clashes, suspects }
 import ./evidence { exact_fact, falsify, loose_fact, overlap }
-import ./facts { Fact, epoch, find_timeline }
+import ./facts { Fact, find_timeline }
 import ./kingdom { Cast, Kingdom, pick }
 import ./puzzle { Draft, Grade, Puzzle }
 
@@ -71,7 +71,7 @@ fn try_draft(edit rng: Rng, realm: Kingdom, grade: Grade, recipe: Recipe) -> Dra
     culprit,
     correction,
     truth: realm.years,
-    chains: [first.starting_at(epoch), second.starting_at(epoch)],
+    chains: [first, second],
   }
 }
 
