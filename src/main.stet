@@ -1,12 +1,14 @@
 import cli
 import io
 import ./chronicle { Chronicle, Seed }
+import ./key
 import ./puzzle { Grade }
 import ./sheet
 
 // Makes chronology puzzles in which just one scrap of a chronicle can be the mistake.
 type Command =
   | sheet(Choice)  // print the pupil's sheet, as SVG
+  | key(Choice)    // print the teacher's key, as SVG
 
 data Choice {
   seed: Seed,              // the puzzle's number
@@ -21,6 +23,7 @@ fn sheet_of(made: Chronicle) -> Text { sheet.draw(made.realm, made.scraps, made.
 fn run(command: Command) {
   match command {
     :sheet(choice) => io.write_stdout(sheet_of(chronicle.compose(choice.seed, choice.grade)))
+    :key(choice) => io.write_stdout(key.draw(chronicle.compose(choice.seed, choice.grade)))
   }
 }
 

@@ -13,9 +13,16 @@ test "sheet prints the chosen puzzle, which is medium by default" with scenarios
   })
 }
 
+test "key prints the key to the same puzzle" with scenarios {
+  with_tool(() => {
+    expect run_command("key -s 7 -g easy")
+      == CommandResult { stdout: key.draw(chronicle.compose(7, :easy)) }
+  })
+}
+
 test "a wrong command line exits with 2" with scenarios {
   with_tool(() => {
-    for arguments in ["", "sheet", "sheet -s x", "sheet --seed=-1", "sheet -s 1 -g brutal"] {
+    for arguments in ["", "sheet", "key", "sheet -s x", "sheet --seed=-1", "sheet -s 1 -g brutal"] {
       outcome = run_command(arguments)
       expect outcome.exit_code == 2 and outcome.stdout == "" and outcome.stderr != ""
     }
