@@ -1,7 +1,7 @@
 // Draws true statements about a kingdom, and turns one into a believable mistake.
 import random { Rng }
 import ./facts { Date, Fact, epoch }
-import ./kingdom { Kingdom, pick }
+import ./kingdom { Kingdom, lengths, pick }
 
 // Dates that are further apart aren't compared, which keeps the arithmetic light.
 const widest_gap = 30
@@ -76,10 +76,17 @@ pub fn falsify(edit rng: Rng, kingdom: Kingdom, fact: Fact) -> Fact? {
     }
   }
 
-  // No true statement has so wide a gap, so it would give itself away.
-  if mistake is :exactly(_, _, gap) | :at_least(_, _, gap) and gap > widest_gap { return none }
+  if mistake.is_true(kingdom.years) or stands_out(kingdom, mistake) { none } else { mistake }
+}
 
-  if mistake.is_true(kingdom.years) { none } else { mistake }
+// Whether the statement gives a number that no true one could, and so gives itself away.
+fn stands_out(kingdom: Kingdom, fact: Fact) -> Bool {
+  if fact is :exactly(first, last, gap) and kingdom.span_between(first, last) is some(span) {
+    (fewest, most) = lengths(span.kind)
+    return gap < fewest or gap > most
+  }
+
+  fact is :exactly(_, _, gap) | :at_least(_, _, gap) and gap > widest_gap
 }
 
 // Whether two statements compare the same two dates.

@@ -1,4 +1,4 @@
-import ./kingdom { Cast, invent }
+import ./kingdom { Cast, Subject, invent }
 
 const cast = Cast { reigns: 3, voyages: 1, buildings: 1, events: 1 }
 
@@ -29,6 +29,15 @@ test "a false gap is no wider than a true one can be" {
   realm = Kingdom { name: "Ashland", subjects: [], years: [0, 400, 428] }
   expect falsify(edit rng, realm, :at_least(1, 2, 25)) is none
   if falsify(edit rng, realm, :exactly(1, 2, 28)) is some(:exactly(_, _, gap)) { expect gap < 28 }
+}
+
+test "a false voyage is no longer or shorter than a true one can be" {
+  var rng = random.new(each(0..40))
+  voyage = Subject { kind: :voyage, name: "the Heron", first: 1, last: 2 }
+  realm = Kingdom { name: "Ashland", subjects: [voyage], years: [0, 400, 406] }
+  if falsify(edit rng, realm, :exactly(1, 2, 6)) is some(:exactly(_, _, gap)) {
+    expect gap is 2 | 3 | 9
+  }
 }
 
 expect overlap(:exactly(1, 2, 5), :before(2, 1))

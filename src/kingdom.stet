@@ -15,6 +15,14 @@ pub table Event | title: Str   | clause: Str {
 
 pub type Kind = reign | voyage | building | event(Event)
 
+// Returns the fewest and the most years that a subject of this kind lasts.
+pub table lengths(kind: Kind) -> (Int, Int) {
+  :reign    => (12, 27)
+  :voyage   => (2, 9)
+  :building => (6, 20)
+  :event(_) => (0, 0)
+}
+
 // An event has just one date, so its `first` and `last` are the same. A reign's `last` is the
 // next reign's `first`.
 pub data Subject { kind: Kind, name: Text, first: Date, last: Date }
@@ -51,19 +59,19 @@ pub fn invent(edit rng: Rng, cast: Cast) -> Kingdom {
   var kingdom = Kingdom { name, subjects: [], years: [0, start] }
   for ruler in rng.sample(rulers, cast.reigns) {
     first = kingdom.years.size - 1
-    last = kingdom.add_date(kingdom.years[first] + rng.between(12, 27))
+    last = kingdom.add_date(kingdom.years[first] + any_length(edit rng, :reign))
     kingdom.subjects.push(Subject { kind: :reign, name: ruler, first, last })
   }
 
   end = kingdom.years[kingdom.years.size - 1]
   for ship in rng.sample(ships, cast.voyages) {
-    length = rng.between(2, 8)
+    length = any_length(edit rng, :voyage)
     kingdom.add_span(:voyage, "the {ship}", rng.between(start, end - length), length)
   }
 
   for work in rng.sample(works, cast.buildings) {
     town = pick(edit rng, stems) + pick(edit rng, town_endings)
-    length = rng.between(6, 20)
+    length = any_length(edit rng, :building)
     kingdom.add_span(:building, "{town} {work}", rng.between(start, end - length), length)
   }
 
@@ -78,6 +86,11 @@ pub fn invent(edit rng: Rng, cast: Cast) -> Kingdom {
   }
 
   kingdom
+}
+
+fn any_length(edit rng: Rng, kind: Kind) -> Int {
+  (fewest, most) = lengths(kind)
+  rng.between(fewest, most)
 }
 
 fn Kingdom.add_date(edit self, year: Int) -> Date {
