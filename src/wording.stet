@@ -100,7 +100,7 @@ fn lasting(span: Subject, years: Str) -> (Text, Text) {
   match span.kind {
     :reign => ("{name} reigned for {years}", "the reign of {name} lasted {years}")
     :voyage => ("{name} was at sea for {years}", "the voyage of {name} lasted {years}")
-    :building => ("{name} took {years} to build", "the building of {name} lasted {years}")
+    :building => ("{name} took {years} to build", "the masons worked on {name} for {years}")
     :event(_) => panic("an event has no length")
   }
 }

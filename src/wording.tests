@@ -23,6 +23,7 @@ expect turned(:dated(2, 421)) == "In the year 421, King Ivo died."
 expect plain(:exactly(1, 2, 21)) == "King Ivo reigned for twenty-one years."
 expect turned(:exactly(4, 5, 1)) == "The voyage of the Heron lasted one year."
 expect plain(:exactly(6, 7, 20)) == "Elmby Abbey took twenty years to build."
+expect turned(:exactly(6, 7, 20)) == "The masons worked on Elmby Abbey for twenty years."
 expect plain(:exactly(4, 8, 10)) == "The Heron set sail ten years before the great flood came."
 expect turned(:exactly(4, 8, 10)) == "Ten years after the Heron set sail, the great flood came."
 
