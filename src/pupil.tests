@@ -1,0 +1,323 @@
+// A pupil who has only the printed pages. It reads their English and solves the puzzle its own
+// way, sharing nothing with the program's facts, chains or solver.
+import ./chronicle { Seed, compose }
+import ./key
+import ./puzzle { Grade }
+import ./sheet
+
+// Says that `later` is at most `most` years after `earlier`. A date is named by its clause.
+data Limit { earlier: Text, later: Text, most: Int }
+
+const year_zero = "year zero"
+const unlimited = 1_000_000
+
+fn apart(earlier: Str, later: Str, least: Int, most: Int) -> List<Limit> {
+  [Limit { earlier, later, most }, Limit { earlier: later, later: earlier, most: -least }]
+}
+
+fn number(words: Str) -> Int {
+  if words.to_int() is some(digits) { return digits }
+  small = "zero one two three four five six seven eight nine ten eleven twelve thirteen fourteen fifteen sixteen seventeen eighteen nineteen"
+  words.split('-').list().sum(word => match word {
+    "twenty" => 20
+    "thirty" => 30
+    else => small.words().list().find(word) else panic("can't read the number {word}")
+  })
+}
+
+// Returns what stands for each * in the pattern, or none if the text doesn't match.
+fn read(text: Str, pattern: Str) -> List<Text>? {
+  pieces = pattern.split('*').list()
+  var rest = try text.strip_prefix(pieces[0]), found = List<Text>()
+  for piece in pieces[1..] {
+    (before, after) = rest.cut_text(piece)
+    found.push(before)
+    rest = try after
+  }
+
+  if rest == "" { found } else { none }
+}
+
+fn ends_of(what: Str, name: Str) -> (Text, Text) {
+  match what {
+    "reign" => ("{name} was crowned", "{name} died")
+    "voyage" => ("{name} set sail", "{name} came home")
+    "building" => ("{name} was begun", "{name} was finished")
+    else => panic("can't read {what}")
+  }
+}
+
+fn lasted(what: Str, name: Str, years: Str) -> List<Limit> {
+  (start, end) = ends_of(what, name)
+  apart(start, end, number(years), number(years))
+}
+
+fn within(it: Str, what: Str, name: Str) -> List<Limit> {
+  (start, end) = ends_of(what, name)
+  apart(start, it, 0, unlimited) + apart(it, end, 0, unlimited)
+}
+
+fn understand(sentence: Str) -> List<Limit> {
+  s = sentence.lower_ascii().replace("one year ", "one years ").replace("one year.", "one years.")
+  if read(s, "in the year *, *.") is some([y, a]) {
+    return apart(year_zero, a, number(y), number(y))
+  }
+
+  if read(s, "* in the year *.") is some([a, y]) {
+    return apart(year_zero, a, number(y), number(y))
+  }
+
+  if read(s, "in the same year that *, *.") is some([a, b]) { return apart(a, b, 0, 0) }
+  if read(s, "* in the same year that *.") is some([a, b]) { return apart(a, b, 0, 0) }
+  if read(s, "during the * of *, *.") is some([what, name, a]) { return within(a, what, name) }
+  if read(s, "* during the * of *.") is some([a, what, name]) { return within(a, what, name) }
+  if read(s, "the * of * lasted * years.") is some([what, name, n]) { return lasted(what, name, n) }
+  if read(s, "* reigned for * years.") is some([name, n]) { return lasted("reign", name, n) }
+  if read(s, "* was at sea for * years.") is some([name, n]) { return lasted("voyage", name, n) }
+  if read(s, "* took * years to build.") is some([name, n]) { return lasted("building", name, n) }
+  if read(s, "the masons worked on * for * years.") is some([name, n]) {
+    return lasted("building", name, n)
+  }
+
+  if read(s, "* before *, but by * years at most.") is some([a, b, n]) {
+    return apart(a, b, 1, number(n))
+  }
+
+  if read(s, "* after *, but by * years at most.") is some([b, a, n]) {
+    return apart(a, b, 1, number(n))
+  }
+
+  if read(s, "at least * years after *, *.") is some([n, a, b]) {
+    return apart(a, b, number(n), unlimited)
+  }
+
+  if read(s, "* at least * years before *.") is some([a, n, b]) {
+    return apart(a, b, number(n), unlimited)
+  }
+
+  if read(s, "* years after *, *.") is some([n, a, b]) { return apart(a, b, number(n), number(n)) }
+  if read(s, "* years before *.") is some([start, b]) and start.cut_last(' ') is (a, some(n)) {
+    return apart(a, b, number(n), number(n))
+  }
+
+  if read(s, "* before *.") is some([a, b]) { return apart(a, b, 1, unlimited) }
+  if read(s, "* after *.") is some([b, a]) { return apart(a, b, 1, unlimited) }
+  panic("can't read {sentence}")
+}
+
+// The most years that there can be from each date to each other one.
+data Deductions { dates: List<Text>, most: List<List<Int>> }
+
+// This is the Floyd-Warshall algorithm. It returns none if a date has to come before itself.
+fn deduce(limits: [Limit]) -> Deductions? {
+  dates = Set.of(limits.map(limit => limit.earlier)).keys()
+  var most = List.filled(dates.size, List.filled(dates.size, unlimited))
+  for limit in limits {
+    edit cell = most[position(dates, limit.earlier)][position(dates, limit.later)]
+    cell = min(cell, limit.most)
+  }
+
+  for via in 0..dates.size {
+    for a in 0..dates.size {
+      for b in 0..dates.size { most[a][b] = min(most[a][b], most[a][via] + most[via][b]) }
+      if most[a][a] < 0 { return none }
+    }
+  }
+
+  Deductions { dates, most }
+}
+
+fn position(dates: [Text], date: Str) -> Int {
+  dates.find_where(it => it == date) else panic("no scrap says when {date}")
+}
+
+// Returns the year of a date, if only one is possible.
+fn Deductions.year(self, date: Str) -> Int? {
+  (zero, at) = (position(@dates, year_zero), position(@dates, date))
+  if @most[zero][at] == -@most[at][zero] { @most[zero][at] } else { none }
+}
+
+// Returns the words of each <text> element whose tag has `marker` in it.
+fn texts(markup: Str, marker: Str = "") -> List<Text> {
+  markup.lines().filter_map(line => {
+    parts = try read(line, "<text *>*</text>")
+    if parts[0].contains(marker) { parts[1] } else { none }
+  })
+}
+
+fn groups(page: Str, class: Str) -> List<Text> {
+  page.split_text("<g class=\"{class}\"").list()[1..].map(rest => Text(rest.cut_text("</g>").0))
+}
+
+fn find_line(page: Str, pattern: Str) -> List<Text> {
+  texts(page).filter_map(line => read(line, pattern)).first() else panic("no line is {pattern}")
+}
+
+data Reading {
+  scraps: Map<Text, List<Limit>>,  // By letter.
+  given: List<Limit>,              // What the sheet says to trust.
+  common_sense: List<Limit>,
+}
+
+fn read_sheet(page: Str) -> Reading {
+  // The sentences are in black, and the asides and sources are paler.
+  scraps =
+    Map.of(groups(page, "scrap"), it => (texts(it)[0], understand(texts(it, "#2b2118").join(" "))))
+
+  var given = List<Limit>(), common_sense = List<Limit>()
+  names = find_line(page, "The rulers were *.")[0].lower_ascii()
+  rulers = names.split_text(", then ").list()
+  for at in 1..rulers.size {
+    given += apart("{rulers[at - 1]} died", "{rulers[at]} was crowned", 0, 0)
+  }
+
+  for limit in given + scraps.values().flat_map(limits => limits) {
+    for what in ["reign", "voyage", "building"] {
+      (start, end) = ends_of(what, "")
+      if limit.earlier.strip_suffix(start) is some(name) {
+        common_sense += apart(limit.earlier, name + end, 1, unlimited)
+      }
+    }
+  }
+
+  Reading { scraps, given, common_sense }
+}
+
+fn Reading.believing(self, letters: [Text], has_sense: Bool) -> Deductions? {
+  assumed = if has_sense { @given + @common_sense } else { @given }
+  deduce(assumed + letters.flat_map(letter => @scraps.get(letter) else panic("no scrap {letter}")))
+}
+
+fn pages(seed: Seed, grade: Grade) -> (Reading, Text) {
+  made = compose(seed, grade)
+  (read_sheet(sheet.draw(made.realm, made.scraps, made.reference())), key.draw(made))
+}
+
+test "the pupil blames the same scrap as the key, and no other" (
+  seed: Seed,
+  grade: Grade,
+  has_sense: Bool,
+) {
+  (reading, key_page) = pages(seed, grade)
+  letters = reading.scraps.keys()
+  expect reading.believing(letters, has_sense) is none
+  blamed = letters.filter(
+    letter => reading.believing(letters.filter(it => it != letter), has_sense) is not none
+  )
+  expect blamed == find_line(key_page, "The mistake is scrap *.")
+}
+
+test "it takes two scraps to show an easy clash, three for medium and four for hard" (
+  seed: Seed,
+  grade: Grade,
+) {
+  (reading, key_page) = pages(seed, grade)
+  culprit = find_line(key_page, "The mistake is scrap *.")[0]
+
+  // The rest agree, so every clash has the culprit in it.
+  letters = reading.scraps.keys()
+  expect reading.believing([culprit], true) is not none
+  expect letters.any(a => reading.believing([culprit, a], true) is none) == (grade == :easy)
+  if grade == :hard {
+    for at, a in letters {
+      for b in letters[..at] { expect reading.believing([culprit, a, b], true) is not none }
+    }
+  }
+}
+
+const events: Map<Text, Text> = Map.of_pairs([
+  ("the flood", "the great flood came"),
+  ("the comet", "the comet was seen"),
+  ("the fire", "the granaries burned"),
+  ("the plague", "the plague broke out"),
+  ("the frost", "the sea froze"),
+  ("the quake", "the earth shook"),
+  ("the revolt", "the bakers rebelled"),
+  ("the whale", "the whale was stranded"),
+])
+
+test "the true scraps give every year in the key, and agree with its correction" (
+  seed: Seed,
+  grade: Grade,
+) {
+  (reading, key_page) = pages(seed, grade)
+  culprit = find_line(key_page, "The mistake is scrap *.")[0]
+  rest = reading.scraps.keys().filter(letter => letter != culprit)
+  known = reading.believing(rest, false) else panic("the rest clash")
+
+  for row in groups(key_page, "subject") {
+    words = texts(row)
+    name = words[0].lower_ascii()
+    dates: List<Text> = if events.get(name) is some(event) {
+      [event]
+    } else {
+      what = if name.starts_with("the ") {
+        "voyage"
+      } else if name.starts_with("king ") or name.starts_with("queen ") {
+        "reign"
+      } else {
+        "building"
+      }
+
+      (start, end) = ends_of(what, name)
+      [start, end]
+    }
+
+    expect dates.map(date => known.year(date)) == words[1..].map(year => year.to_int())
+  }
+
+  words = texts(key_page)
+  expect understand(words[position(words, "It says") + 1]) == reading.scraps.get(culprit)
+  for limit in understand(words[position(words, "It should say") + 1]) {
+    (some(from), some(to)) =
+      (known.year(limit.earlier), known.year(limit.later)) else panic("a year is open")
+    expect to - from <= limit.most
+  }
+}
+
+test "each chain in the key clashes, and only the culprit is in both" (seed: Seed, grade: Grade) {
+  (reading, key_page) = pages(seed, grade)
+  chains = groups(key_page, "chain").map(chain => {
+    Set.of(
+      texts(chain)[0]
+          .cut_text("scraps ").1
+          .map(it => it.split_text(", ").map(letter => Text(letter)))
+        else []
+    )
+  })
+
+  for chain in chains { expect reading.believing(chain.keys(), false) is none }
+  expect chains[0].intersection(chains[1]).keys() == find_line(key_page, "The mistake is scrap *.")
+}
+
+test "each line of a chain follows from the line above and the scrap that it quotes" (
+  seed: Seed,
+  grade: Grade,
+) {
+  (reading, key_page) = pages(seed, grade)
+  for chain in groups(key_page, "chain") {
+    lines = texts(chain)
+    var premise = List<Limit>(), checked = 0
+    for at, line in lines {
+      [word, what, when] = read(line.lower_ascii(), "* * in *.") else continue
+      if word != "so" and word != "suppose" { continue }
+      date = what.cut_text(" and ").0
+      (digits, later) = when.cut_text(" or later")
+      year = number(digits)
+
+      if word == "so" {
+        quoted = understand(lines[at - 1])
+        expect quoted == reading.scraps.get(lines[at - 2])
+        if lines[at - 1].contains("n the year") { premise.clear() }
+        known = deduce(reading.given + premise + quoted) else panic("one step can't clash")
+        expect known.most[position(known.dates, date)][position(known.dates, year_zero)] == -year
+        if later is none { expect known.year(date) == year }
+        checked += 1
+      }
+
+      premise = apart(year_zero, date, year, if later is none { year } else { unlimited })
+    }
+
+    expect checked >= 2
+  }
+}
