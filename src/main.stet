@@ -7,21 +7,45 @@ import ./sheet
 
 // Makes chronology puzzles in which just one scrap of a chronicle can be the mistake.
 type Command =
-  | sheet(Choice)  // print the pupil's sheet, as SVG
-  | key(Choice)    // print the teacher's key, as SVG
+  | save(folder: cli.File, SaveChoice)  // save a sheet and its key in a folder, as SVG
+  | sheet(Choice)                       // print the pupil's sheet, as SVG
+  | key(Choice)                         // print the teacher's key, as SVG
 
 data Choice {
   seed: Seed,              // the puzzle's number
   grade: Grade = :medium,  // how hard it is
 }
 
+data SaveChoice {
+  seed: Seed?,             // the puzzle's number, which is random if it's left out
+  grade: Grade = :medium,  // how hard it is
+}
+
 Command is cli.Cli
 Choice is cli.Cli { seed as "-s --seed N", grade as "-g --grade" }
+SaveChoice is cli.Cli { seed as "-s --seed N", grade as "-g --grade" }
+
+// A random puzzle's number is short enough to copy from a printed sheet.
+const random_seeds = 1_000_000
 
 fn sheet_of(made: Chronicle) -> Text { sheet.draw(made.realm, made.scraps, made.reference()) }
 
+// The files are named for the puzzle, so a sheet never sits beside another puzzle's key. The key
+// comes first, so that a failure leaves no sheet without one.
+fn save(folder: Path, seed: Seed, grade: Grade) {
+  made = chronicle.compose(seed, grade)
+  io.make_folders(folder)
+  for (part, page) in [("key", key.draw(made)), ("sheet", sheet_of(made))] {
+    name = "{grade.name}-{seed}-{part}.svg"
+    io.save("{folder}/{name}", page)
+    Console.print("saved {name}")
+  }
+}
+
 fn run(command: Command) {
   match command {
+    :save(folder, choice) =>
+      save(folder.path(), choice.seed else Random.below(random_seeds), choice.grade)
     :sheet(choice) => io.write_stdout(sheet_of(chronicle.compose(choice.seed, choice.grade)))
     :key(choice) => io.write_stdout(key.draw(chronicle.compose(choice.seed, choice.grade)))
   }

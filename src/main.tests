@@ -1,5 +1,5 @@
 // These tests run the real main on a simulated machine.
-import server/scenarios { CommandResult, run_command }
+import server/scenarios { CommandResult, read_file, run_command }
 
 fn with_tool(scene: fn()) {
   scenarios.run(main, autostart: false, files: [("taken", "")], scene)
@@ -20,9 +20,41 @@ test "key prints the key to the same puzzle" with scenarios {
   })
 }
 
+test "save makes the folder, and writes a sheet and its key" with scenarios {
+  with_tool(() => {
+    expect run_command("save class/7b -s 7 -g hard")
+      == CommandResult { stdout: "saved hard-7-key.svg\nsaved hard-7-sheet.svg\n" }
+    expect read_file("class/7b/hard-7-sheet.svg") == run_command("sheet -s 7 -g hard").stdout
+    expect read_file("class/7b/hard-7-key.svg") == run_command("key -s 7 -g hard").stdout
+  })
+}
+
+test "a random puzzle can be made again from its number" with scenarios {
+  with_tool(() => {
+    seed = run_command("save out").stdout.split('-').list()[1]
+    expect read_file("out/medium-{seed}-sheet.svg") == run_command("sheet -s {seed}").stdout
+    expect read_file("out/medium-{seed}-key.svg") == run_command("key -s {seed}").stdout
+  })
+}
+
+test "save exits with 1 if it can't write" with scenarios {
+  with_tool(() => {
+    outcome = run_command("save taken")
+    expect outcome.exit_code == 1 and outcome.stdout == "" and outcome.stderr.contains("taken")
+  })
+}
+
 test "a wrong command line exits with 2" with scenarios {
   with_tool(() => {
-    for arguments in ["", "sheet", "key", "sheet -s x", "sheet --seed=-1", "sheet -s 1 -g brutal"] {
+    for arguments in [
+      "",
+      "save",
+      "sheet",
+      "key",
+      "sheet -s x",
+      "sheet --seed=-1",
+      "sheet -s 1 -g brutal",
+    ] {
       outcome = run_command(arguments)
       expect outcome.exit_code == 2 and outcome.stdout == "" and outcome.stderr != ""
     }
