@@ -15,3 +15,15 @@ test "different seeds give different puzzles" {
   grade = each(Grade.all)
   expect Set.of(List.filled_by(50, seed => compose(seed, grade).puzzle.draft.truth)).size == 50
 }
+
+// A teacher may ask for a key long after printing its sheet, so a number has to keep its puzzle.
+test "puzzle no. 7 is still the same" {
+  expect false_sentence(:easy) == "Queen Una reigned for sixteen years."
+  expect false_sentence(:medium) == "In the year 373, King Aldric was crowned."
+  expect false_sentence(:hard) == "Harnford Bridge was begun before King Godric was crowned."
+}
+
+fn false_sentence(grade: Grade) -> Text {
+  made = compose(7, grade)
+  made.scraps[made.puzzle.draft.culprit].sentence
+}
