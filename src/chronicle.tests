@@ -20,7 +20,7 @@ test "different seeds give different puzzles" {
 test "puzzle no. 7 is still the same" {
   expect false_sentence(:easy) == "Queen Una reigned for sixteen years."
   expect false_sentence(:medium) == "In the year 373, King Aldric was crowned."
-  expect false_sentence(:hard) == "Harnford Bridge was begun before King Godric was crowned."
+  expect false_sentence(:hard) == "Fifteen years after the Bold Otter came home, King Wystan died."
 }
 
 fn false_sentence(grade: Grade) -> Text {

@@ -79,8 +79,14 @@ pub fn falsify(edit rng: Rng, kingdom: Kingdom, fact: Fact) -> Fact? {
   if mistake.is_true(kingdom.years) or stands_out(kingdom, mistake) { none } else { mistake }
 }
 
-// Whether the statement gives a number that no true one could, and so gives itself away.
+// Whether the statement says something that no true one could, and so gives itself away.
 fn stands_out(kingdom: Kingdom, fact: Fact) -> Bool {
+  // Nothing happens before the first ruler is crowned, or after the last one dies.
+  if fact is :before(earlier, later) {
+    reigns = kingdom.reigns()
+    return later == reigns[0].first or earlier == reigns[reigns.size - 1].last
+  }
+
   if fact is :exactly(first, last, gap) and kingdom.span_between(first, last) is some(span) {
     (fewest, most) = lengths(span.kind)
     return gap < fewest or gap > most

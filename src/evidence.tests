@@ -40,6 +40,15 @@ test "a false voyage is no longer or shorter than a true one can be" {
   }
 }
 
+test "a false order puts nothing outside the rulers' time" {
+  var rng = random.new(0)
+  reign = Subject { kind: :reign, name: "King Ivo", first: 1, last: 2 }
+  realm = Kingdom { name: "Ashland", subjects: [reign], years: [0, 400, 412, 404, 408] }
+  expect falsify(edit rng, realm, :before(1, 3)) is none
+  expect falsify(edit rng, realm, :before(4, 2)) is none
+  expect falsify(edit rng, realm, :before(3, 4)) == :before(4, 3)
+}
+
 expect overlap(:exactly(1, 2, 5), :before(2, 1))
 expect overlap(:exactly(1, 4, 5), :during(4, 1, 2))
 expect not overlap(:exactly(1, 2, 5), :during(4, 1, 2))
