@@ -49,6 +49,46 @@ test "a false order puts nothing outside the rulers' time" {
   expect falsify(edit rng, realm, :before(3, 4)) == :before(4, 3)
 }
 
+const two_reigns = Kingdom {
+  name: "Ashland",
+  subjects: [
+    Subject { kind: :reign, name: "King Ivo", first: 1, last: 2 },
+    Subject { kind: :reign, name: "Queen Una", first: 2, last: 3 },
+    Subject { kind: :voyage, name: "the Heron", first: 4, last: 5 },
+    Subject { kind: :event(:flood), name: "The flood", first: 6, last: 6 },
+    Subject { kind: :event(:comet), name: "The comet", first: 7, last: 7 },
+  ],
+  years: [0, 400, 413, 427, 404, 408, 400, 427],
+}
+
+// Returns the numbers of years that false versions of the statement give, from the smallest up.
+fn false_gaps(fact: Fact) -> List<Int> {
+  var rng = random.new(0), gaps = Set<Int>()
+  for _ in 0..300 {
+    mistake = falsify(edit rng, two_reigns, fact) else continue
+    if mistake is :exactly(_, _, gap) | :soon_after(_, _, gap) { gaps.add(gap) }
+  }
+
+  gaps.keys().sorted()
+}
+
+test "a mistake never says five years at most, since no true scrap does" {
+  expect false_gaps(:soon_after(6, 2, 15)) == []
+  expect false_gaps(:soon_after(5, 7, 20)) == [10]
+}
+
+test "a mistake leaves twelve years for each of two reigns" {
+  expect false_gaps(:exactly(1, 3, 27)).min() is some(24..=30)
+}
+
+test "a false gap puts nothing outside the rulers' time" {
+  expect false_gaps(each(Fact.exactly(6, 1, 0), Fact.exactly(3, 7, 0))) == []
+}
+
+test "a false gap leaves time for a voyage to begin after the first crowning" {
+  expect false_gaps(:exactly(1, 5, 8)).min() is some(2..=30)
+}
+
 expect overlap(:exactly(1, 2, 5), :before(2, 1))
 expect overlap(:exactly(1, 4, 5), :during(4, 1, 2))
 expect not overlap(:exactly(1, 2, 5), :during(4, 1, 2))

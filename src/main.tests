@@ -29,6 +29,27 @@ test "save makes the folder, and writes a sheet and its key" with scenarios {
   })
 }
 
+test "a saved pair matches, and its mistake doesn't give itself away" with scenarios {
+  (grade, seed, giveaway) = each(
+    ("medium", 27, "by five years at most"),
+    ("hard", 6, "by five years at most"),
+    ("easy", 95, "Twenty years after King Kenric was crowned, King Osmund died."),
+    ("medium", 60, "Nineteen years after King Rollo was crowned, King Edmer died."),
+    ("easy", 116, "King Osmund died five years before the granaries burned."),
+    ("easy", 231, "The earth shook eight years before Queen Fenna was crowned."),
+  )
+  with_tool(() => {
+    (name, choice) = ("{grade}-{seed}", "--seed {seed} --grade {grade}")
+    expect run_command("save puzzles {choice}")
+      == CommandResult { stdout: "saved {name}-key.svg\nsaved {name}-sheet.svg\n" }
+    expect read_file("puzzles/{name}-sheet.svg") == run_command("sheet {choice}").stdout
+
+    key_page = run_command("key {choice}").stdout
+    expect read_file("puzzles/{name}-key.svg") == key_page
+    expect not key_page.contains(giveaway)
+  })
+}
+
 test "a random puzzle can be made again from its number" with scenarios {
   with_tool(() => {
     seed = run_command("save out").stdout.split('-').list()[1]
