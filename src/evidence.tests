@@ -24,6 +24,34 @@ test "a mistake isn't absurd by itself" (seed: Int) {
   }
 }
 
+// A sheet has at least eight true scraps to its false one. A statement that's the mistake only a
+// few times in all these kingdoms may outnumber its true uses by chance.
+test "whatever a mistake says of whichever dates, true statements say it at least as often" {
+  chosen = each(
+    Cast { reigns: 2, voyages: 1, buildings: 1, events: 1 },
+    Cast { reigns: 4, voyages: 1, buildings: 1, events: 3 },
+  )
+  var rng = random.new(0), truths = Map<Fact, Int>(), mistakes = Map<Fact, Int>()
+  for _ in 0..20_000 {
+    realm = invent(edit rng, chosen)
+    for _ in 0..8 {
+      truths.increment(exact_fact(edit rng, realm))
+      truths.increment(loose_fact(edit rng, realm))
+    }
+
+    for fact in [exact_fact(edit rng, realm), loose_fact(edit rng, realm)] {
+      // A pupil can't know when a kingdom lived, so no calendar year is a clue.
+      if fact is :dated(_, _) { continue }
+      mistakes.increment(falsify(edit rng, realm, fact) else continue)
+    }
+  }
+
+  expect mistakes.size > 500
+  for fact, count in mistakes {
+    if count >= 5 { expect count <= (truths.get(fact) else 0) }
+  }
+}
+
 test "a false gap is no wider than a true one can be" {
   var rng = random.new(each(0..20))
   realm = Kingdom { name: "Ashland", subjects: [], years: [0, 400, 428] }

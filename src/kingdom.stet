@@ -1,6 +1,6 @@
 // An invented kingdom, and what really happened in it.
 import random { Rng }
-import ./facts { Date, Fact }
+import ./facts { Date, Fact, epoch }
 
 pub table Event | title: Str   | clause: Str {
   flood         | "The flood"  | "the great flood came"
@@ -121,4 +121,22 @@ pub fn Kingdom.subjects_at(self, date: Date) -> List<Subject> {
 // Everything ends after it begins. Since reigns share dates, that also keeps the rulers in order.
 pub fn Kingdom.ground_rules(self) -> List<Fact> {
   @spans().map(span => Fact.before(span.first, span.last))
+}
+
+// Returns what's true of every kingdom, and so what a class could learn from many puzzles: how long
+// each kind of subject can last, and that everything happens in the rulers' time.
+pub fn Kingdom.norms(self) -> List<Fact> {
+  var norms = List<Fact>()
+  for span in @spans() {
+    (fewest, most) = lengths(span.kind)
+    norms.push(:at_least(span.first, span.last, fewest))
+    norms.push(:soon_after(span.first, span.last, most))
+  }
+
+  reigns = @reigns()
+  for date in epoch + 1..@years.size {
+    norms.push(:during(date, reigns[0].first, reigns[reigns.size - 1].last))
+  }
+
+  norms
 }

@@ -24,3 +24,8 @@ test "each ruler is crowned as the last one dies, and everything happens in thei
 
   expect kingdom.ground_rules().all(rule => rule.is_true(kingdom.years))
 }
+
+test "every kingdom keeps the norms" (seed: Int) {
+  kingdom = invent_from(seed)
+  expect kingdom.norms().all(norm => norm.is_true(kingdom.years))
+}

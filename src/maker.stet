@@ -68,6 +68,7 @@ fn try_draft(edit rng: Rng, realm: Kingdom, grade: Grade, recipe: Recipe) -> Dra
     grade,
     facts: all,
     ground_rules: realm.ground_rules(),
+    norms: realm.norms(),
     culprit,
     correction,
     truth: realm.years,

@@ -36,3 +36,24 @@ test "the mistake can be anywhere on the sheet, and any kind of statement" {
   expect Set.of(drafts.map(draft => draft.culprit)).size == 14
   expect Set.of(drafts.map(draft => kind_of(draft.facts[draft.culprit]))).size == 6
 }
+
+// Returns how a statement is worded, whichever dates it's about.
+fn form_of(fact: Fact) -> Text {
+  match fact {
+    :exactly(_, _, gap) | :at_least(_, _, gap) | :soon_after(_, _, gap) => "{kind_of(fact)} {gap}"
+    :dated(_, _) | :before(_, _) | :during(_, _, _) => kind_of(fact)
+  }
+}
+
+test "on finished sheets, each form of scrap is true at least as often as it's false" {
+  grade = each(Grade.all)
+  var lead = Map<Text, Int>()
+  for seed in 0..1000 {
+    draft = draft_from(seed, grade)
+    for scrap, fact in draft.facts {
+      lead.get_or_insert(form_of(fact), 0) += if scrap == draft.culprit { -1 } else { 1 }
+    }
+  }
+
+  expect lead.keys().filter(form => lead[form] < 0) == []
+}

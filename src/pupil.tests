@@ -157,6 +157,7 @@ data Reading {
   scraps: Map<Text, List<Limit>>,  // By letter.
   given: List<Limit>,              // What the sheet says to trust.
   common_sense: List<Limit>,
+  experience: List<Limit>,  // What the true scraps of many other sheets have always obeyed.
 }
 
 fn read_sheet(page: Str) -> Reading {
@@ -164,7 +165,7 @@ fn read_sheet(page: Str) -> Reading {
   scraps =
     Map.of(groups(page, "scrap"), it => (texts(it)[0], understand(texts(it, "#2b2118").join(" "))))
 
-  var given = List<Limit>(), common_sense = List<Limit>()
+  var given = List<Limit>(), common_sense = List<Limit>(), experience = List<Limit>()
   names = find_line(page, "The rulers were *.")[0].lower_ascii()
   rulers = names.split_text(", then ").list()
   for at in 1..rulers.size {
@@ -172,15 +173,19 @@ fn read_sheet(page: Str) -> Reading {
   }
 
   for limit in given + scraps.values().flat_map(limits => limits) {
-    for what in ["reign", "voyage", "building"] {
+    if limit.earlier == year_zero { continue }
+    experience += apart("{rulers[0]} was crowned", limit.earlier, 0, unlimited)
+    experience += apart(limit.earlier, "{rulers[rulers.size - 1]} died", 0, unlimited)
+    for (what, fewest, most) in [("reign", 12, 27), ("voyage", 2, 9), ("building", 6, 20)] {
       (start, end) = ends_of(what, "")
       if limit.earlier.strip_suffix(start) is some(name) {
         common_sense += apart(limit.earlier, name + end, 1, unlimited)
+        experience += apart(limit.earlier, name + end, fewest, most)
       }
     }
   }
 
-  Reading { scraps, given, common_sense }
+  Reading { scraps, given, common_sense, experience }
 }
 
 fn Reading.believing(self, letters: [Text], has_sense: Bool) -> Deductions? {
@@ -222,6 +227,15 @@ test "it takes two scraps to show an easy clash, three for medium and four for h
     for at, a in letters {
       for b in letters[..at] { expect reading.believing([culprit, a, b], true) is not none }
     }
+  }
+}
+
+test "by itself, the false scrap fits all that the pupil has learned about kingdoms" {
+  grade = each(Grade.all)
+  for seed in 0..250 {
+    (reading, key_page) = pages(seed, grade)
+    culprit = find_line(key_page, "The mistake is scrap *.")[0]
+    expect deduce(reading.given + reading.experience + reading.scraps[culprit]) is not none
   }
 }
 

@@ -9,6 +9,7 @@ pub data Draft {
   grade: Grade,
   facts: List<Fact>,         // One for each scrap, in the sheet's order.
   ground_rules: List<Fact>,  // What a pupil may assume without being told by a scrap.
+  norms: List<Fact>,         // What's true of every kingdom, though no sheet says so.
   culprit: Size,
   correction: Fact,  // What the culprit should have said.
   truth: List<Int>,
@@ -21,6 +22,10 @@ spec fn all_hold(facts: [Fact], years: [Int]) -> Bool {
 
 spec fn rest_hold(facts: [Fact], removed: Int, years: [Int]) -> Bool {
   every scrap, fact in facts { scrap == removed or holds(fact, years) }
+}
+
+spec fn can_hold(fact: Fact, norms: [Fact]) -> Bool {
+  any years: List<Int> { holds(fact, years) and all_hold(norms, years) }
 }
 
 spec fn can_agree(a: Fact, b: Fact, ground_rules: [Fact]) -> Bool {
@@ -39,6 +44,9 @@ pub type Puzzle { pub readonly draft: Draft }
   claim @draft.culprit < @draft.facts.size
   claim rest_hold(@draft.facts, @draft.culprit, @draft.truth)
   claim all_hold(@draft.ground_rules, @draft.truth) and holds(@draft.correction, @draft.truth)
+
+  // Read by itself, the culprit could have been true of another kingdom.
+  claim @draft.facts.get(@draft.culprit) is some(mistake) and can_hold(mistake, @draft.norms)
 
   // Nobody who blames another scrap is right too.
   claim every other in 0..@draft.facts.size {
@@ -80,6 +88,13 @@ pub fn certify(draft: Draft) -> Puzzle {
 }
 
 fn has_true_timeline(draft: Draft) -> Bool {
+  claim if result {
+    draft.culprit < draft.facts.size
+      and rest_hold(draft.facts, draft.culprit, draft.truth)
+      and all_hold(draft.ground_rules, draft.truth)
+      and holds(draft.correction, draft.truth)
+  }
+
   for scrap, fact in draft.facts {
     if scrap != draft.culprit and not fact.is_true(draft.truth) { return false }
   }

@@ -8,6 +8,7 @@ fn draft_of(grade: Grade, facts: [Fact]) -> Draft {
     grade,
     facts,
     ground_rules: [:before(1, 3)],
+    norms: [:during(2, 1, 3)],
     culprit: 0,
     correction: :exactly(1, 2, 10),
     truth,
