@@ -18,9 +18,10 @@ test "different seeds give different puzzles" {
 
 // A teacher may ask for a key long after printing its sheet, so a number has to keep its puzzle.
 test "puzzle no. 7 is still the same" {
-  expect false_sentence(:easy) == "Queen Una reigned for sixteen years."
-  expect false_sentence(:medium) == "In the year 373, King Aldric was crowned."
-  expect false_sentence(:hard) == "Fifteen years after the Bold Otter came home, King Wystan died."
+  expect false_sentence(:easy) == "Queen Jessa died in the year 526."
+  expect false_sentence(:medium)
+    == "Fourteen years after the earth shook, Galwick Castle was finished."
+  expect false_sentence(:hard) == "Queen Petra was crowned in the year 658."
 }
 
 fn false_sentence(grade: Grade) -> Text {

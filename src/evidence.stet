@@ -1,10 +1,13 @@
 // Draws true statements about a kingdom, and turns one into a believable mistake.
 import random { Rng }
 import ./facts { Date, Fact, epoch }
-import ./kingdom { Kingdom, lengths, pick }
+import ./kingdom { Kingdom, pick }
 
 // Dates that are further apart aren't compared, which keeps the arithmetic light.
 const widest_gap = 30
+
+// A limit on dates that are this close just says which came first.
+const close_gap = 5
 
 // Returns a true statement that gives a year or an exact number of years.
 pub fn exact_fact(edit rng: Rng, kingdom: Kingdom) -> Fact {
@@ -42,31 +45,46 @@ pub fn loose_fact(edit rng: Rng, kingdom: Kingdom) -> Fact {
     (earlier, later) = nearby_dates(edit rng, kingdom)
     gap = years[later] - years[earlier]
     if gap == 0 or is_order_obvious(kingdom, earlier, later) { continue }
-    if gap <= 5 { return :before(earlier, later) }
-    if rng.chance(0.5) { return :at_least(earlier, later, gap - gap % 5) }
-    return :soon_after(earlier, later, gap.round_up(5))
+    return if rng.chance(0.5) {
+      lower_limit(earlier, later, gap)
+    } else {
+      upper_limit(earlier, later, gap)
+    }
+  }
+}
+
+// These two put a limit on dates that are `gap` years apart, for true and false statements alike.
+fn lower_limit(earlier: Date, later: Date, gap: Int) -> Fact {
+  if gap <= close_gap { :before(earlier, later) } else { :at_least(earlier, later, gap - gap % 5) }
+}
+
+fn upper_limit(earlier: Date, later: Date, gap: Int) -> Fact {
+  if gap <= close_gap {
+    :before(earlier, later)
+  } else {
+    :soon_after(earlier, later, gap.round_up(5))
   }
 }
 
 // Returns a false version of a true statement, or none if this try didn't give a believable one.
+// It's what a true statement about another kingdom would say, so that it can't give itself away.
 pub fn falsify(edit rng: Rng, kingdom: Kingdom, fact: Fact) -> Fact? {
   claim if result is some(mistake) { not facts.holds(mistake, kingdom.years) }
 
   slip = rng.between(3, 10) * pick(edit rng, [-1, 1])
   mistake: Fact = match fact {
     :dated(date, year) => :dated(date, year + slip)
-    :exactly(earlier, later, gap) => if gap + slip > 0 {
-      :exactly(earlier, later, gap + slip)
-    } else {
-      return none
+    :exactly(earlier, later, _) =>
+      :exactly(earlier, later, try slipped_gap(kingdom, earlier, later, slip))
+    :at_least(earlier, later, _) =>
+      lower_limit(earlier, later, try slipped_gap(kingdom, earlier, later, 10))
+    :soon_after(earlier, later, _) =>
+      upper_limit(earlier, later, try slipped_gap(kingdom, earlier, later, -10))
+    :before(earlier, later) => {
+      // The dates are as close as before, but the other way round.
+      gap = kingdom.years[later] - kingdom.years[earlier]
+      lower_limit(later, earlier, try slipped_gap(kingdom, later, earlier, 2 * gap))
     }
-    :at_least(earlier, later, gap) => :at_least(earlier, later, gap + 10)
-    :soon_after(earlier, later, gap) => if gap > 10 {
-      :soon_after(earlier, later, gap - 10)
-    } else {
-      return none
-    }
-    :before(earlier, later) => :before(later, earlier)
     :during(date, first, last) => {
       // The scribe has named the wrong ruler.
       reigns = kingdom.reigns()
@@ -76,23 +94,18 @@ pub fn falsify(edit rng: Rng, kingdom: Kingdom, fact: Fact) -> Fact? {
     }
   }
 
-  if mistake.is_true(kingdom.years) or stands_out(kingdom, mistake) { none } else { mistake }
+  if mistake.is_true(kingdom.years) { none } else { mistake }
 }
 
-// Whether the statement says something that no true one could, and so gives itself away.
-fn stands_out(kingdom: Kingdom, fact: Fact) -> Bool {
-  // Nothing happens before the first ruler is crowned, or after the last one dies.
-  if fact is :before(earlier, later) {
-    reigns = kingdom.reigns()
-    return later == reigns[0].first or earlier == reigns[reigns.size - 1].last
-  }
-
-  if fact is :exactly(first, last, gap) and kingdom.span_between(first, last) is some(span) {
-    (fewest, most) = lengths(span.kind)
-    return gap < fewest or gap > most
-  }
-
-  fact is :exactly(_, _, gap) | :at_least(_, _, gap) and gap > widest_gap
+// Returns the gap between two dates with `slip` added, if moving one of them would give a kingdom
+// that could have been invented, and whose true statements could compare them.
+//
+// Only one date moves. If others could make way, a gap that needs a very rare kingdom would seldom
+// be true but often be the mistake.
+fn slipped_gap(kingdom: Kingdom, earlier: Date, later: Date, slip: Int) -> Int? {
+  gap = kingdom.years[later] - kingdom.years[earlier] + slip
+  is_possible = kingdom.could_move(later, slip) or kingdom.could_move(earlier, -slip)
+  if is_possible and 0 < gap <= widest_gap { gap } else { none }
 }
 
 // Whether two statements compare the same two dates.

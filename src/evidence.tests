@@ -52,9 +52,14 @@ test "whatever a mistake says of whichever dates, true statements say it at leas
   }
 }
 
+const rulers: List<Subject> = [
+  Subject { kind: :reign, name: "King Ivo", first: 3, last: 4 },
+  Subject { kind: :reign, name: "Queen Una", first: 4, last: 5 },
+]
+
 test "a false gap is no wider than a true one can be" {
   var rng = random.new(each(0..20))
-  realm = Kingdom { name: "Ashland", subjects: [], years: [0, 400, 428] }
+  realm = Kingdom { name: "Ashland", subjects: rulers, years: [0, 400, 428, 390, 415, 440] }
   expect falsify(edit rng, realm, :at_least(1, 2, 25)) is none
   if falsify(edit rng, realm, :exactly(1, 2, 28)) is some(:exactly(_, _, gap)) { expect gap < 28 }
 }
@@ -62,7 +67,12 @@ test "a false gap is no wider than a true one can be" {
 test "a false voyage is no longer or shorter than a true one can be" {
   var rng = random.new(each(0..40))
   voyage = Subject { kind: :voyage, name: "the Heron", first: 1, last: 2 }
-  realm = Kingdom { name: "Ashland", subjects: [voyage], years: [0, 400, 406] }
+  realm = Kingdom {
+    name: "Ashland",
+    subjects: rulers + [voyage],
+    years: [0, 400, 406, 390, 415, 440],
+  }
+
   if falsify(edit rng, realm, :exactly(1, 2, 6)) is some(:exactly(_, _, gap)) {
     expect gap is 2 | 3 | 9
   }

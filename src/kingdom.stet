@@ -140,3 +140,10 @@ pub fn Kingdom.norms(self) -> List<Fact> {
 
   norms
 }
+
+// Whether the kingdom would still keep the norms if the date were `shift` years later.
+pub fn Kingdom.could_move(self, date: Date, shift: Int) -> Bool {
+  var years = copy @years
+  years[date] += shift
+  @norms().all(norm => norm.is_true(years))
+}

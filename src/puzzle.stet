@@ -69,7 +69,7 @@ spec fn cannot_hold(chain: Chain, facts: [Fact]) -> Bool {
   }
 }
 
-pub type Flaw = wrong_timeline | no_clash | other_suspect | pair_clashes
+pub type Flaw = wrong_timeline | no_clash | other_suspect | pair_clashes | giveaway
 
 pub fn certify(draft: Draft) -> Puzzle {
   claim if succeeds { result.draft == draft }
@@ -84,7 +84,17 @@ pub fn certify(draft: Draft) -> Puzzle {
   }
 
   if draft.grade != :easy and not all_pairs_agree(draft) { fail Flaw.pair_clashes }
+  if not keeps_norms(draft.facts[draft.culprit], draft.norms, draft.truth.size) {
+    fail Flaw.giveaway
+  }
+
   Puzzle { draft }
+}
+
+fn keeps_norms(fact: Fact, norms: [Fact], date_count: Size) -> Bool {
+  claim if result { can_hold(fact, norms) }
+
+  find_timeline(norms + [fact], date_count) is not none
 }
 
 fn has_true_timeline(draft: Draft) -> Bool {

@@ -48,6 +48,12 @@ test "a puzzle is refused if its key is wrong" {
   expect certify(Draft { ..draft, ground_rules: [:before(3, 1)] }) fails :wrong_timeline
 }
 
+test "a puzzle is refused if no kingdom could be as its false scrap says" {
+  draft = draft_of(each(Grade.all), fair)
+  expect certify(Draft { ..draft, norms: [:soon_after(1, 2, 14)] }).draft.facts == fair
+  expect certify(Draft { ..draft, norms: [:soon_after(1, 2, 13)] }) fails :giveaway
+}
+
 test "only the easiest grade may have two scraps that clash" {
   direct = fair + [:exactly(1, 2, 10)]
   expect certify(draft_of(:easy, direct)).draft.facts == direct
