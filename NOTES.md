@@ -9,7 +9,9 @@ None.
 3. Above the easiest grade, no two scraps alone contradict each other.
 4. The key is right: its timeline fits every scrap but the false one, and its chains really clash.
 5. A scrap's words mean, in whole years, just what the program reasoned with.
-6. The sheet doesn't give the answer away, and everything on it can be read.
+6. The sheet doesn't give the answer away, and everything on it can be read. Read by itself, with
+   the order of the rulers, the false scrap is one that could have been true on another sheet. How
+   early or late a calendar year is doesn't count.
 7. The same seed and grade give the same puzzle, so a key always matches its sheet.
 8. A pupil may trust the order of the rulers and the sheet's rules for counting, which are never the
    mistake. The answer is the same with or without assuming that things end after they begin.
@@ -20,8 +22,12 @@ None.
   Something that runs from 400 to 410 lasts ten years. The sheet says all of this.
 - Every sheet has a scrap that places something during a reign.
 - An easy puzzle has a voyage or a building. The others have both.
-- The mistake is a wrong number, the wrong ruler, or two things in the wrong order. Its number is
-  one that a true scrap could have had. In an easy puzzle, it's always a wrong number.
+- The mistake is a wrong number, the wrong ruler, or two things in the wrong order. In an easy
+  puzzle, it's always a wrong number.
+- Each form of scrap is true at least as often as it's false, over many sheets.
+- Every scrap, true or false, fits a kingdom where a reign lasts 12 to 27 years, a voyage 2 to 9 and
+  a building 6 to 20, and where nothing happens outside the rulers' time.
+- "At least" and "at most" give a multiple of five years, and "at most" never less than ten.
 - A scrap's source and its remark in italics are only for color, and are no clue.
 - The same seed gives unrelated puzzles at different grades.
 - A seed is a whole number from 0 to 2^63 - 1. A random one is below a million.

@@ -34,6 +34,8 @@ The check is **proved** to pass only a puzzle in which, in whole years:
 
 - No timeline at all makes every statement true.
 - The key's timeline makes all but the blamed statement true, and its correction too.
+- The false statement, by itself, fits some timeline that keeps the puzzle's norms, which are the
+  limits that every kingdom keeps.
 - If any other statement is removed instead, there's still no timeline that fits.
 - No timeline fits all the statements of a chain in the key.
 - Above the easy grade, any two statements can be true together, even with the puzzle's ground
@@ -46,6 +48,10 @@ The proofs are about the statements before they're put into English (src/puzzle.
 - That the printed pages say the same as what was checked. A simulated pupil (src/pupil.tests)
   reads their English, solves the puzzle another way, and checks each line of the key's chains.
 - That the ground rules say that the rulers come in order, and that everything ends after it begins.
+- That the norms say how long a reign, a voyage and a building can last, and that everything happens
+  in the rulers' time.
+- That a false scrap is worded as true ones are, and that no form of scrap is false more often than
+  it's true. The tests count them over thousands of sheets and kingdoms.
 - That a hard puzzle takes four scraps to show a contradiction, and that the true scraps fix every
   year on the key's timeline.
 - That the false scrap can be anywhere on the sheet, and that a seed repeats its puzzle.
