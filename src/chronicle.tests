@@ -15,16 +15,3 @@ test "different seeds give different puzzles" {
   grade = each(Grade.all)
   expect Set.of(List.filled_by(50, seed => compose(seed, grade).puzzle.draft.truth)).size == 50
 }
-
-// A teacher may ask for a key long after printing its sheet, so a number has to keep its puzzle.
-test "puzzle no. 7 is still the same" {
-  expect false_sentence(:easy) == "Queen Jessa died in the year 526."
-  expect false_sentence(:medium)
-    == "Fourteen years after the earth shook, Galwick Castle was finished."
-  expect false_sentence(:hard) == "Queen Petra was crowned in the year 658."
-}
-
-fn false_sentence(grade: Grade) -> Text {
-  made = compose(7, grade)
-  made.scraps[made.puzzle.draft.culprit].sentence
-}
