@@ -61,6 +61,16 @@ pub type Puzzle { pub readonly draft: Draft }
   // No timeline fits all the scraps of a chain in the key.
   claim every chain in @draft.chains { cannot_hold(chain, @draft.facts) }
 
+  // The key has two chains. The culprit is in both, and no other scrap is.
+  claim @draft.chains.size == 2 and every scrap in 0..@draft.facts.size {
+    (quotes(@draft.chains[0], scrap) and quotes(@draft.chains[1], scrap))
+      == (scrap == @draft.culprit)
+  }
+
+spec fn quotes(chain: Chain, scrap: Size) -> Bool {
+  any step in chain.steps { step.scrap == scrap }
+}
+
 spec fn cannot_hold(chain: Chain, facts: [Fact]) -> Bool {
   every years: List<Int> {
     any step in chain.steps {
@@ -69,7 +79,7 @@ spec fn cannot_hold(chain: Chain, facts: [Fact]) -> Bool {
   }
 }
 
-pub type Flaw = wrong_timeline | no_clash | other_suspect | pair_clashes | giveaway
+pub type Flaw = wrong_timeline | no_clash | other_suspect | not_two_chains | pair_clashes | giveaway
 
 pub fn certify(draft: Draft) -> Puzzle {
   claim if succeeds { result.draft == draft }
@@ -83,6 +93,7 @@ pub fn certify(draft: Draft) -> Puzzle {
     if other != draft.culprit and not is_cleared { fail Flaw.other_suspect }
   }
 
+  if draft.chains.size != 2 { fail Flaw.not_two_chains }
   if draft.grade != :easy and not all_pairs_agree(draft) { fail Flaw.pair_clashes }
   if not keeps_norms(draft.facts[draft.culprit], draft.norms, draft.truth.size) {
     fail Flaw.giveaway

@@ -12,7 +12,7 @@ fn draft_of(grade: Grade, facts: [Fact]) -> Draft {
     culprit: 0,
     correction: :exactly(1, 2, 10),
     truth,
-    chains: find_clashes(facts, 0, truth),
+    chains: find_clashes(facts, 0, truth).first_items(2),
   }
 }
 
@@ -30,6 +30,15 @@ test "a puzzle with two separate chains is accepted" {
 
 test "a puzzle is refused if another scrap could be blamed" {
   expect certify(draft_of(:easy, fair[..4])) fails :other_suspect
+}
+
+test "a puzzle is refused unless its key has two chains that share only the culprit" {
+  draft = draft_of(each(Grade.all), fair)
+  [first, second] = draft.chains else panic("expected two chains")
+  expect certify(Draft { ..draft, chains: [] }) fails :no_clash
+  expect certify(Draft { ..draft, chains: [first] }) fails :other_suspect
+  expect certify(Draft { ..draft, chains: [first, first] }) fails :other_suspect
+  expect certify(Draft { ..draft, chains: [first, second, first] }) fails :not_two_chains
 }
 
 test "a puzzle is refused if nothing clashes" {
