@@ -65,7 +65,16 @@ fn between(earlier: Date, later: Date, least: Int, most: Int) -> List<Bound> {
 }
 
 // Whether the fact gives a distance to the year, and not just a limit on it.
-pub fn Fact.is_exact(self) -> Bool { self is :dated(_, _) | :exactly(_, _, _) }
+pub fn Fact.is_exact(self) -> Bool { @exact_ends() is not none }
+
+// Returns the two dates whose distance an exact fact gives.
+pub fn Fact.exact_ends(self) -> (Date, Date)? {
+  match self {
+    :dated(date, _) => (epoch, date)
+    :exactly(earlier, later, _) => (earlier, later)
+    :at_least(_, _, _) | :soon_after(_, _, _) | :before(_, _) | :during(_, _, _) => none
+  }
+}
 
 // Returns the years that the timeline has to spare, which is negative if it breaks the bound.
 pub fn Bound.slack(self, years: [Int]) -> Int {

@@ -1,7 +1,7 @@
 // A puzzle that's known to be fair. `certify` is the only way to make one, so the search that
 // proposes puzzles needs no proof of its own.
 import ./chains { Chain }
-import ./facts { Fact, find_timeline, holds }
+import ./facts { Date, Fact, distance, epoch, find_timeline, holds }
 
 pub type Grade = easy | medium | hard
 
@@ -24,6 +24,12 @@ spec fn rest_hold(facts: [Fact], removed: Int, years: [Int]) -> Bool {
   every scrap, fact in facts { scrap == removed or holds(fact, years) }
 }
 
+spec fn rest_give(facts: [Fact], removed: Int, date: Date, year: Int) -> Bool {
+  every years: List<Int> {
+    not rest_hold(facts, removed, years) or distance(years, epoch, date) == year
+  }
+}
+
 spec fn can_hold(fact: Fact, norms: [Fact]) -> Bool {
   any years: List<Int> { holds(fact, years) and all_hold(norms, years) }
 }
@@ -44,6 +50,9 @@ pub type Puzzle { pub readonly draft: Draft }
   claim @draft.culprit < @draft.facts.size
   claim rest_hold(@draft.facts, @draft.culprit, @draft.truth)
   claim all_hold(@draft.ground_rules, @draft.truth) and holds(@draft.correction, @draft.truth)
+
+  // The rest give every year on the key's timeline, so no other timeline fits them.
+  claim every date, year in @draft.truth { rest_give(@draft.facts, @draft.culprit, date, year) }
 
   // Read by itself, the culprit could have been true of another kingdom.
   claim @draft.facts.get(@draft.culprit) is some(mistake) and can_hold(mistake, @draft.norms)
@@ -79,7 +88,14 @@ spec fn cannot_hold(chain: Chain, facts: [Fact]) -> Bool {
   }
 }
 
-pub type Flaw = wrong_timeline | no_clash | other_suspect | not_two_chains | pair_clashes | giveaway
+pub type Flaw =
+  | wrong_timeline
+  | no_clash
+  | other_suspect
+  | not_two_chains
+  | pair_clashes
+  | giveaway
+  | open_year
 
 pub fn certify(draft: Draft) -> Puzzle {
   claim if succeeds { result.draft == draft }
@@ -99,6 +115,7 @@ pub fn certify(draft: Draft) -> Puzzle {
     fail Flaw.giveaway
   }
 
+  if not gives_every_year(draft) { fail Flaw.open_year }
   Puzzle { draft }
 }
 
@@ -123,6 +140,40 @@ fn has_true_timeline(draft: Draft) -> Bool {
   draft.culprit < draft.facts.size
     and draft.correction.is_true(draft.truth)
     and draft.ground_rules.all(rule => rule.is_true(draft.truth))
+}
+
+// Whether exact statements, other than the culprit, lead from year 0 to every date.
+fn gives_every_year(draft: Draft) -> Bool {
+  claim if result and rest_hold(draft.facts, draft.culprit, draft.truth) {
+    every date, year in draft.truth { rest_give(draft.facts, draft.culprit, date, year) }
+  }
+
+  if draft.truth.get(epoch) != 0 { return false }
+  var is_given = List.filled_by(draft.truth.size, date => date == epoch)
+  for _ in draft.truth {
+    invariant gives_those(draft, is_given)
+
+    for scrap, fact in draft.facts {
+      invariant gives_those(draft, is_given)
+
+      (a, b) = fact.exact_ends() else continue
+      if scrap != draft.culprit and (is_given[a] or is_given[b]) {
+        is_given[a] = true
+        is_given[b] = true
+      }
+    }
+  }
+
+  not is_given.has(false)
+}
+
+spec fn gives_those(draft: Draft, is_given: [Bool]) -> Bool {
+  is_given.size == draft.truth.size
+    and if rest_hold(draft.facts, draft.culprit, draft.truth) {
+      every date, year in draft.truth {
+        not is_given[date] or rest_give(draft.facts, draft.culprit, date, year)
+      }
+    }
 }
 
 fn all_pairs_agree(draft: Draft) -> Bool {

@@ -63,6 +63,26 @@ test "a puzzle is refused if no kingdom could be as its false scrap says" {
   expect certify(Draft { ..draft, norms: [:soon_after(1, 2, 13)] }) fails :giveaway
 }
 
+test "a puzzle is refused unless the true scraps give every year" {
+  draft = draft_of(each(Grade.all), fair)
+  unmentioned = Draft { ..draft, truth: truth + [425] }
+  expect certify(unmentioned) fails :open_year
+  expect certify(Draft { ..unmentioned, facts: fair + [:at_least(3, 4, 5)] }) fails :open_year
+  expect certify(Draft { ..unmentioned, facts: fair + [:exactly(3, 4, 5)] }) succeeds
+
+  // These two are tied to each other, but not to the calendar.
+  adrift = Draft { ..draft, truth: truth + [425, 426], facts: fair + [:exactly(4, 5, 1)] }
+  expect certify(adrift) fails :open_year
+}
+
+test "a puzzle is refused if its key counts from another year than 0" {
+  expect certify(Draft { ..draft_of(:easy, fair), truth: [1, 401, 411, 421] }) fails :open_year
+}
+
+test "the culprit doesn't count towards giving a year" {
+  expect not gives_every_year(draft_of(:easy, [:exactly(2, 3, 14), :dated(1, 400), :dated(2, 410)]))
+}
+
 test "only the easiest grade may have two scraps that clash" {
   direct = fair + [:exactly(1, 2, 10)]
   expect certify(draft_of(:easy, direct)).draft.facts == direct
