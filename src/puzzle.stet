@@ -40,6 +40,12 @@ spec fn can_agree(a: Fact, b: Fact, ground_rules: [Fact]) -> Bool {
   }
 }
 
+spec fn three_can_agree(a: Fact, b: Fact, c: Fact, ground_rules: [Fact]) -> Bool {
+  any years: List<Int> {
+    holds(a, years) and holds(b, years) and holds(c, years) and all_hold(ground_rules, years)
+  }
+}
+
 // Each claim takes the harder side on the ground rules: the clashes don't need them, and the
 // timelines obey them.
 pub type Puzzle { pub readonly draft: Draft }
@@ -65,6 +71,13 @@ pub type Puzzle { pub readonly draft: Draft }
   // Above the easiest grade, no two scraps clash by themselves.
   claim @draft.grade == :easy or every a in @draft.facts {
     every b in @draft.facts { can_agree(a, b, @draft.ground_rules) }
+  }
+
+  // At the hardest grade, no three do.
+  claim @draft.grade != :hard or every a in @draft.facts {
+    every b in @draft.facts {
+      every c in @draft.facts { three_can_agree(a, b, c, @draft.ground_rules) }
+    }
   }
 
   // No timeline fits all the scraps of a chain in the key.
@@ -94,6 +107,7 @@ pub type Flaw =
   | other_suspect
   | not_two_chains
   | pair_clashes
+  | three_clash
   | giveaway
   | open_year
 
@@ -110,11 +124,13 @@ pub fn certify(draft: Draft) -> Puzzle {
   }
 
   if draft.chains.size != 2 { fail Flaw.not_two_chains }
-  if draft.grade != :easy and not all_pairs_agree(draft) { fail Flaw.pair_clashes }
-  if not keeps_norms(draft.facts[draft.culprit], draft.norms, draft.truth.size) {
-    fail Flaw.giveaway
-  }
 
+  // The key's timeline fits any scraps that leave out the culprit, so only the others are tried.
+  mistake = draft.facts[draft.culprit]
+  if draft.grade != :easy and not agrees_with_any_one(mistake, draft) { fail Flaw.pair_clashes }
+  if draft.grade == :hard and not agrees_with_any_two(mistake, draft) { fail Flaw.three_clash }
+
+  if not keeps_norms(mistake, draft.norms, draft.truth.size) { fail Flaw.giveaway }
   if not gives_every_year(draft) { fail Flaw.open_year }
   Puzzle { draft }
 }
@@ -176,20 +192,30 @@ spec fn gives_those(draft: Draft, is_given: [Bool]) -> Bool {
     }
 }
 
-fn all_pairs_agree(draft: Draft) -> Bool {
+fn agrees_with_any_one(mistake: Fact, draft: Draft) -> Bool {
   claim if result {
-    every a in draft.facts {
-      every b in draft.facts { can_agree(a, b, draft.ground_rules) }
+    every a in draft.facts { can_agree(mistake, a, draft.ground_rules) }
+  }
+
+  draft.facts.all(a => three_agree(mistake, a, a, draft))
+}
+
+fn agrees_with_any_two(mistake: Fact, draft: Draft) -> Bool {
+  claim if result {
+    every at, a in draft.facts {
+      every b in draft.facts[..at + 1] { three_can_agree(mistake, a, b, draft.ground_rules) }
     }
   }
 
-  draft.facts.all(
-    a => draft.facts.all(b => pair_agrees(a, b, draft.ground_rules, draft.truth.size))
-  )
+  for at, a in draft.facts {
+    if not draft.facts[..at + 1].all(b => three_agree(mistake, a, b, draft)) { return false }
+  }
+
+  true
 }
 
-fn pair_agrees(a: Fact, b: Fact, ground_rules: [Fact], date_count: Size) -> Bool {
-  claim if result { can_agree(a, b, ground_rules) }
+fn three_agree(a: Fact, b: Fact, c: Fact, draft: Draft) -> Bool {
+  claim if result { three_can_agree(a, b, c, draft.ground_rules) }
 
-  find_timeline(ground_rules + [a, b], date_count) is not none
+  find_timeline(draft.ground_rules + [a, b, c], draft.truth.size) is not none
 }
