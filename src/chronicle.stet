@@ -80,7 +80,16 @@ fn asides_for(kind: Kind) -> List<Text> {
 }
 
 pub fn compose(seed: Seed, grade: Grade) -> Chronicle {
-  claim result.puzzle.draft.grade == grade
+  claim result.seed == seed and result.puzzle.draft.grade == grade
+  claim maker.is_about(result.puzzle.draft, result.realm)
+
+  // Each checked fact has its scrap, in the same place, and there are no others.
+  claim result.scraps.size == result.puzzle.draft.facts.size
+  claim every at, fact in result.puzzle.draft.facts {
+    any style: Style {
+      result.scraps[at].sentence == wording.sentence(result.realm, fact, style)
+    }
+  }
 
   // Each grade has its own stream, so that an easy key gives away nothing about a hard sheet.
   var rng = random.stream(seed, Int(grade))

@@ -1,6 +1,6 @@
 // An invented kingdom, and what really happened in it.
 import random { Rng }
-import ./facts { Date, Fact, epoch }
+import ./facts { Date, Fact, epoch, holds, year_of }
 
 pub table Event | title: Str   | clause: Str {
   flood         | "The flood"  | "the great flood came"
@@ -120,6 +120,12 @@ pub fn Kingdom.subjects_at(self, date: Date) -> List<Subject> {
 
 // Everything ends after it begins. Since reigns share dates, that also keeps the rulers in order.
 pub fn Kingdom.ground_rules(self) -> List<Fact> {
+  claim every years: List<Int> {
+    (every rule in result { holds(rule, years) }) == every subject in @subjects {
+      subject.first == subject.last or year_of(years, subject.first) < year_of(years, subject.last)
+    }
+  }
+
   @spans().map(span => Fact.before(span.first, span.last))
 }
 

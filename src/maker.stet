@@ -34,8 +34,15 @@ fn recipe_for(edit rng: Rng, grade: Grade) -> Recipe {
 // How many statements to consider before starting again with another kingdom.
 const draws_per_kingdom = 150
 
+// Whether what's checked of the draft is checked against this kingdom's own years and rules.
+pub spec fn is_about(draft: Draft, realm: Kingdom) -> Bool {
+  draft.truth == realm.years
+    and draft.ground_rules == realm.ground_rules()
+    and draft.norms == realm.norms()
+}
+
 pub fn make(edit rng: Rng, grade: Grade) -> (Kingdom, Puzzle) {
-  claim result.1.draft.grade == grade
+  claim result.1.draft.grade == grade and is_about(result.1.draft, result.0)
 
   recipe = recipe_for(edit rng, grade)
   loop {
@@ -47,7 +54,7 @@ pub fn make(edit rng: Rng, grade: Grade) -> (Kingdom, Puzzle) {
 }
 
 fn try_draft(edit rng: Rng, realm: Kingdom, grade: Grade, recipe: Recipe) -> Draft? {
-  claim if result is some(draft) { draft.grade == grade }
+  claim if result is some(draft) { draft.grade == grade and is_about(draft, realm) }
 
   // In an easy puzzle, two sources disagree outright, and the others decide between them.
   known = framework(edit rng, realm)
