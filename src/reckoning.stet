@@ -1,6 +1,6 @@
 // Follows a chain from year to year, as a teacher would at the board.
 import ./chains { Chain }
-import ./facts { Date, Fact, epoch }
+import ./facts { Bound, Date, Fact, distance, epoch, holds }
 
 // Where the reckoning has got to.
 pub data Stop {
@@ -13,8 +13,39 @@ pub data Stop {
 // `early` and `late` are two of the stops, and give one date years that can't both be right.
 pub data Reckoning { stops: List<Stop>, early: Stop, late: Stop }
 
-// A chain that gives no year of its own starts from one that's taken from `truth`.
+// The meaning of a stop, which the key words as "in 412" or "in 412 or later".
+pub spec fn is_so(stop: Stop, years: [Int]) -> Bool {
+  year = distance(years, epoch, stop.date)
+  if stop.is_limit { year >= stop.year } else { year == stop.year }
+}
+
+// Whether a stop follows from its scrap and the stop above. Only the first may be just supposed.
+pub spec fn is_earned(stops: [Stop], at: Size, all: [Fact]) -> Bool {
+  stop = stops.get(at) else return false
+  scrap = stop.scrap else return at == 0
+  scrap < all.size and every years: List<Int> {
+    if holds(all[scrap], years) and (at == 0 or is_so(stops[at - 1], years)) { is_so(stop, years) }
+  }
+}
+
+pub spec fn ends_in_clash(it: Reckoning) -> Bool {
+  it.stops.has(it.early)
+    and it.stops.has(it.late)
+    and it.early.date == it.late.date
+    and every years: List<Int> { not (is_so(it.early, years) and is_so(it.late, years)) }
+}
+
 pub fn follow(chain: Chain, all: [Fact], truth: [Int]) -> Reckoning {
+  claim every at in 0..result.stops.size { is_earned(result.stops, at, all) }
+  claim ends_in_clash(result)
+
+  reckoning = walk(chain, all, truth)
+  if not reckoning.is_sound(all) { panic("a chain's reasoning doesn't follow") }
+  reckoning
+}
+
+// A chain that gives no year of its own starts from one that's taken from `truth`.
+fn walk(chain: Chain, all: [Fact], truth: [Int]) -> Reckoning {
   steps = chain.starting_at(epoch).steps
   start = steps[0].bound.from
   var stop = Stop { scrap: none, date: start, year: truth[start], is_limit: false }
@@ -38,4 +69,44 @@ pub fn follow(chain: Chain, all: [Fact], truth: [Int]) -> Reckoning {
   }
 
   Reckoning { early: stops[0], late: stop, stops }
+}
+
+const year_zero = Stop { scrap: none, date: epoch, year: 0, is_limit: false }
+
+fn Reckoning.is_sound(self, all: [Fact]) -> Bool {
+  claim if result {
+    every at in 0..@stops.size { is_earned(@stops, at, all) }
+  }
+
+  claim if result { ends_in_clash(self) }
+
+  for at, stop in @stops {
+    if stop.scrap is some(scrap) {
+      fact = all.get(scrap) else return false
+      is_from_above = at > 0 and leads(fact, @stops[at - 1], stop)
+      if not is_from_above and not leads(fact, year_zero, stop) { return false }
+    } else if at > 0 {
+      return false
+    }
+  }
+
+  @stops.has(@early)
+    and @stops.has(@late)
+    and @early.date == @late.date
+    and @early.year < @late.year
+    and not @early.is_limit
+}
+
+// Whether the fact is enough to get from one stop to the other.
+fn leads(fact: Fact, from: Stop, to: Stop) -> Bool {
+  claim if result {
+    every years: List<Int> {
+      if holds(fact, years) and is_so(from, years) { is_so(to, years) }
+    }
+  }
+
+  gap = to.year - from.year
+  is_no_earlier = fact.bounds().has(Bound { from: from.date, to: to.date, least: gap })
+  is_no_later = fact.bounds().has(Bound { from: to.date, to: from.date, least: -gap })
+  is_no_earlier and (to.is_limit or (is_no_later and not from.is_limit))
 }
