@@ -2,6 +2,7 @@
 // way, sharing nothing with the program's facts, chains or solver.
 import ./chronicle { Seed, compose }
 import ./key
+import ./printed { black, find_line, groups, read, texts }
 import ./puzzle { Grade }
 import ./sheet
 
@@ -23,19 +24,6 @@ fn number(words: Str) -> Int {
     "thirty" => 30
     else => small.words().list().find(word) else panic("can't read the number {word}")
   })
-}
-
-// Returns what stands for each * in the pattern, or none if the text doesn't match.
-fn read(text: Str, pattern: Str) -> List<Text>? {
-  pieces = pattern.split('*').list()
-  var rest = try text.strip_prefix(pieces[0]), found = List<Text>()
-  for piece in pieces[1..] {
-    (before, after) = rest.cut_text(piece)
-    found.push(before)
-    rest = try after
-  }
-
-  if rest == "" { found } else { none }
 }
 
 fn ends_of(what: Str, name: Str) -> (Text, Text) {
@@ -137,22 +125,6 @@ fn Deductions.year(self, date: Str) -> Int? {
   if @most[zero][at] == -@most[at][zero] { @most[zero][at] } else { none }
 }
 
-// Returns the words of each <text> element whose tag has `marker` in it.
-fn texts(markup: Str, marker: Str = "") -> List<Text> {
-  markup.lines().filter_map(line => {
-    parts = try read(line, "<text *>*</text>")
-    if parts[0].contains(marker) { parts[1] } else { none }
-  })
-}
-
-fn groups(page: Str, class: Str) -> List<Text> {
-  page.split_text("<g class=\"{class}\"").list()[1..].map(rest => Text(rest.cut_text("</g>").0))
-}
-
-fn find_line(page: Str, pattern: Str) -> List<Text> {
-  texts(page).filter_map(line => read(line, pattern)).first() else panic("no line is {pattern}")
-}
-
 data Reading {
   scraps: Map<Text, List<Limit>>,  // By letter.
   given: List<Limit>,              // What the sheet says to trust.
@@ -163,7 +135,7 @@ data Reading {
 fn read_sheet(page: Str) -> Reading {
   // The sentences are in black, and the asides and sources are paler.
   scraps =
-    Map.of(groups(page, "scrap"), it => (texts(it)[0], understand(texts(it, "#2b2118").join(" "))))
+    Map.of(groups(page, "scrap"), it => (texts(it)[0], understand(texts(it, black).join(" "))))
 
   var given = List<Limit>(), common_sense = List<Limit>(), experience = List<Limit>()
   names = find_line(page, "The rulers were *.")[0].lower_ascii()

@@ -1,0 +1,60 @@
+// Helpers for reading a finished page, as it's written in SVG. They share nothing with the code
+// that draws it.
+
+pub const black = "#2b2118"
+pub const red = "#a3241b"
+
+// Returns what stands for each * in the pattern, or none if the text doesn't match.
+pub fn read(text: Str, pattern: Str) -> List<Text>? {
+  pieces = pattern.split('*').list()
+  var rest = try text.strip_prefix(pieces[0]), found = List<Text>()
+  for piece in pieces[1..] {
+    (before, after) = rest.cut_text(piece)
+    found.push(before)
+    rest = try after
+  }
+
+  if rest == "" { found } else { none }
+}
+
+// Returns the words of each <text> element whose tag has `marker` in it.
+pub fn texts(markup: Str, marker: Str = "") -> List<Text> {
+  markup.lines().filter_map(line => {
+    parts = try read(line, "<text *>*</text>")
+    if parts[0].contains(marker) { parts[1] } else { none }
+  })
+}
+
+pub fn groups(page: Str, class: Str) -> List<Text> {
+  page.split_text("<g class=\"{class}\"").list()[1..].map(rest => Text(rest.cut_text("</g>").0))
+}
+
+// Returns what's left of the page without its groups.
+pub fn ungrouped(page: Str) -> Text {
+  page.split_text("</g>").list().map(part => part.cut_text("<g ").0).join("")
+}
+
+pub fn find_line(page: Str, pattern: Str) -> List<Text> {
+  texts(page).filter_map(line => read(line, pattern)).first() else panic("no line is {pattern}")
+}
+
+// One element of the picture. Only a <text> has words.
+pub data Mark { attributes: Map<Text, Text>, words: Text }
+
+pub fn marks(markup: Str, tag: Str) -> List<Mark> {
+  opening = "<{tag} "
+  markup.lines().filter_map(line => {
+    (inside, after) = (try line.strip_prefix(opening)).cut('>')
+    pieces = inside.split('"').list()
+    var attributes = Map<Text, Text>()
+    for at in 1..pieces.size by 2 {
+      attributes[pieces[at - 1].trim().trim_suffix("=")] = pieces[at]
+    }
+
+    Mark { attributes, words: (after else "").trim_suffix("</text>") }
+  })
+}
+
+pub fn Mark.get(self, name: Str) -> Text { @attributes.get(name) else panic("no {name} in {self}") }
+
+pub fn Mark.number(self, name: Str) -> Int { @get(name).to_int() else panic("{name} isn't whole") }
