@@ -58,3 +58,11 @@ pub fn marks(markup: Str, tag: Str) -> List<Mark> {
 pub fn Mark.get(self, name: Str) -> Text { @attributes.get(name) else panic("no {name} in {self}") }
 
 pub fn Mark.number(self, name: Str) -> Int { @get(name).to_int() else panic("{name} isn't whole") }
+
+// Returns a <polygon>'s corners.
+pub fn Mark.corners(self) -> List<(Int, Int)> {
+  @get("points").words().map(point => {
+    [x, y] = point.split(',').filter_map(it => it.to_int()) else panic("{point} isn't a point")
+    (x, y)
+  })
+}

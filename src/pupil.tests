@@ -7,9 +7,9 @@ import ./puzzle { Grade }
 import ./sheet
 
 // Says that `later` is at most `most` years after `earlier`. A date is named by its clause.
-data Limit { earlier: Text, later: Text, most: Int }
+pub data Limit { earlier: Text, later: Text, most: Int }
 
-const year_zero = "year zero"
+pub const year_zero = "year zero"
 const unlimited = 1_000_000
 
 fn apart(earlier: Str, later: Str, least: Int, most: Int) -> List<Limit> {
@@ -45,7 +45,7 @@ fn within(it: Str, what: Str, name: Str) -> List<Limit> {
   apart(start, it, 0, unlimited) + apart(it, end, 0, unlimited)
 }
 
-fn understand(sentence: Str) -> List<Limit> {
+pub fn understand(sentence: Str) -> List<Limit> {
   s = sentence.lower_ascii().replace("one year ", "one years ").replace("one year.", "one years.")
   if read(s, "in the year *, *.") is some([y, a]) {
     return apart(year_zero, a, number(y), number(y))
@@ -125,7 +125,7 @@ fn Deductions.year(self, date: Str) -> Int? {
   if @most[zero][at] == -@most[at][zero] { @most[zero][at] } else { none }
 }
 
-data Reading {
+pub data Reading {
   scraps: Map<Text, List<Limit>>,  // By letter.
   given: List<Limit>,              // What the sheet says to trust.
   common_sense: List<Limit>,
@@ -165,7 +165,12 @@ fn Reading.believing(self, letters: [Text], has_sense: Bool) -> Deductions? {
   deduce(assumed + letters.flat_map(letter => @scraps.get(letter) else panic("no scrap {letter}")))
 }
 
-fn pages(seed: Seed, grade: Grade) -> (Reading, Text) {
+// Whether two clauses name one date, as a death and the next crowning do.
+pub fn Reading.is_same_date(self, a: Str, b: Str) -> Bool {
+  a == b or @given.has(Limit { earlier: a, later: b, most: 0 })
+}
+
+pub fn pages(seed: Seed, grade: Grade) -> (Reading, Text) {
   made = compose(seed, grade)
   (read_sheet(sheet.draw(made.realm, made.scraps, made.reference())), key.draw(made))
 }
@@ -222,6 +227,22 @@ const events: Map<Text, Text> = Map.of_pairs([
   ("the whale", "the whale was stranded"),
 ])
 
+// Returns the dates of a subject that's named as on the key's timeline.
+pub fn dates_of(title: Str) -> List<Text> {
+  name = title.lower_ascii()
+  if events.get(name) is some(event) { return [event] }
+  what = if name.starts_with("the ") {
+    "voyage"
+  } else if name.starts_with("king ") or name.starts_with("queen ") {
+    "reign"
+  } else {
+    "building"
+  }
+
+  (start, end) = ends_of(what, name)
+  [start, end]
+}
+
 test "the true scraps give every year in the key, and agree with its correction" (
   seed: Seed,
   grade: Grade,
@@ -233,23 +254,7 @@ test "the true scraps give every year in the key, and agree with its correction"
 
   for row in groups(key_page, "subject") {
     words = texts(row)
-    name = words[0].lower_ascii()
-    dates: List<Text> = if events.get(name) is some(event) {
-      [event]
-    } else {
-      what = if name.starts_with("the ") {
-        "voyage"
-      } else if name.starts_with("king ") or name.starts_with("queen ") {
-        "reign"
-      } else {
-        "building"
-      }
-
-      (start, end) = ends_of(what, name)
-      [start, end]
-    }
-
-    expect dates.map(date => known.year(date)) == words[1..].map(year => year.to_int())
+    expect dates_of(words[0]).map(date => known.year(date)) == words[1..].map(year => year.to_int())
   }
 
   words = texts(key_page)
