@@ -1,7 +1,7 @@
 // A teacher who holds the key beside the sheet, and checks its words and measures its pictures.
 import ./chronicle { Seed, compose }
 import ./key
-import ./printed { Mark, find_line, groups, marks, red, texts, ungrouped }
+import ./printed { Mark, find_line, groups, marks, read, red, texts, ungrouped }
 import ./pupil { Reading, dates_of, pages, understand, year_zero }
 import ./puzzle { Grade }
 import ./wording { capitalized }
@@ -107,8 +107,8 @@ test "the years in red are just those that the corrected scrap speaks of" (
 
 // Returns a sentence that places something in a reign, without the ruler's name.
 fn without_ruler(sentence: Str) -> Text? {
-  if printed.read(sentence, "During the reign of *, *.") is some([_, what]) { return what }
-  (try printed.read(sentence, "* during the reign of *."))[0]
+  if read(sentence, "During the reign of *, *.") is some([_, what]) { return what }
+  (try read(sentence, "* during the reign of *."))[0]
 }
 
 test "the correction is about the same dates as the mistake, or puts one in another reign" (
@@ -121,5 +121,167 @@ test "the correction is about the same dates as the mistake, or puts one in anot
     expect without_ruler(meant) == what
   } else {
     expect Set.of(dates_in(said)) == Set.of(dates_in(meant))
+  }
+}
+
+// A year as the key writes it, in "412" or "412 or later".
+data Year { number: Int, is_limit: Bool }
+
+fn read_year(words: Str) -> Year {
+  (digits, rest) = words.cut_text(" or later")
+  Year { number: digits.to_int() else panic("{words} isn't a year"), is_limit: rest == "" }
+}
+
+// One row of a chain. A year that's only supposed has no letter.
+data Row {
+  letter: Text?,
+  quotation: Text,
+  dates: List<Text>,
+  year: Year,
+  deduction: Mark,
+  label: Mark,
+}
+
+data PrintedChain { markup: Text, heading: Text, measure: Text, conclusion: Text, rows: List<Row> }
+
+fn read_chain(markup: Str) -> PrintedChain {
+  words = marks(markup, "text")
+  var rows = List<Row>(), at = 3
+  while at < words.size {
+    letter: Text? = if words[at].words.size == 1 { words[at].words } else { none }
+    if letter is not none { at += 1 }
+    (quotation, deduction, label) = (words[at].words, words[at + 1], words[at + 2])
+    pattern = if letter is none { "suppose * in *." } else { "so * in *." }
+    some([what, when]) = read(deduction.words.lower_ascii(), pattern) else panic("can't read a row")
+    dates = what.split_text(" and ").map(it => Text(it))
+    rows.push(Row { letter, quotation, dates, year: read_year(when), deduction, label })
+    at += 3
+  }
+
+  PrintedChain {
+    markup,
+    heading: words[0].words,
+    measure: words[1].words,
+    conclusion: words[2].words,
+    rows,
+  }
+}
+
+fn chains_in(page: Str) -> List<PrintedChain> { groups(page, "chain").map(it => read_chain(it)) }
+
+fn PrintedChain.clashing_years(self) -> (Year, Year) {
+  some([early, late]) = read(@conclusion, "That cannot have happened both in * and in *.")
+    else panic("can't read {@conclusion}")
+  (read_year(early), read_year(late))
+}
+
+test "a chain's heading lists the scraps in its rows, and only the mistake is in red" (
+  seed: Seed,
+  grade: Grade,
+) {
+  (_, page) = pages(seed, grade)
+  culprit = find_line(page, "The mistake is scrap *.")[0]
+  for at, chain in chains_in(page) {
+    letters = Set.of(chain.rows.filter_map(row => row.letter)).keys()
+    expect chain.heading == "Chain {at + 1}: scraps {letters.join(", ")}"
+    for row in chain.rows {
+      expect (row.deduction.get("fill") == red) == (row.letter == culprit)
+      expect (row.label.get("fill") == red) == (row.letter == culprit)
+    }
+
+    badges = marks(chain.markup, "circle").filter(it => it.number("r") > 3)
+    expect badges.map(it => it.get("fill") == red)
+      == chain.rows.filter_map(row => row.letter).map(letter => letter == culprit)
+  }
+}
+
+test "a chain supposes a year only if none of its scraps gives one" (seed: Seed, grade: Grade) {
+  (_, page) = pages(seed, grade)
+  for chain in chains_in(page) {
+    has_year = chain.rows.any(row => row.quotation.contains("n the year "))
+    expect (chain.rows[0].letter is none) == not has_year
+    expect (chain.rows[0].quotation == "Any year will do for a start.") == not has_year
+    expect chain.rows[1..].all(row => row.letter is not none)
+  }
+}
+
+test "a row gives every name of its date, and no other" (seed: Seed, grade: Grade) {
+  (reading, page) = pages(seed, grade)
+  all_dates = groups(page, "subject").flat_map(row => dates_of(texts(row)[0]))
+  for row in chains_in(page).flat_map(chain => chain.rows) {
+    expect row.dates == all_dates.filter(date => reading.is_same_date(date, row.dates[0]))
+  }
+}
+
+test "a chain ends with the two years that its rows gave the last date" (seed: Seed, grade: Grade) {
+  (_, page) = pages(seed, grade)
+  for chain in chains_in(page) {
+    (early, late) = chain.clashing_years()
+    last = chain.rows[chain.rows.size - 1]
+    given = chain.rows.filter(row => row.dates == last.dates).map(row => row.year)
+    expect given.sorted_by(year => year.number) == [early, late]
+    expect early.number < late.number and not early.is_limit
+
+    gap = late.number - early.number
+    years = if gap == 1 { "1 year" } else { "{gap} years" }
+    expect chain.measure == if late.is_limit { "{years} or more" } else { years }
+  }
+}
+
+fn PrintedChain.dots(self) -> List<Mark> {
+  marks(@markup, "circle").filter(it => it.number("r") == 3)
+}
+
+test "a chain's picture has each row's year to scale, and shades the years that clash" (
+  seed: Seed,
+  grade: Grade,
+) {
+  (_, page) = pages(seed, grade)
+  for chain in chains_in(page) {
+    dots = chain.dots()
+    expect dots.size == chain.rows.size
+    places =
+      List.filled_by(dots.size, at => (chain.rows[at].year.number, dots[at].number("cx"))).sorted()
+    ((first, left), (last, right)) = (places[0], places[places.size - 1])
+    expect left < right
+
+    for at, row in chain.rows {
+      (year, x, y) = (row.year, dots[at].number("cx"), dots[at].number("cy"))
+      expect (x - left - (year.number - first) * (right - left) / (last - first)).abs() <= 1
+      expect row.label.words == if year.is_limit { "{year.number}+" } else { "{year.number}" }
+      expect (dots[at].get("fill") == "white") == year.is_limit
+      expect (row.label.number("x") - x).abs() <= 10 and (row.label.number("y") - y).abs() <= 5
+      expect (row.deduction.number("y") - y).abs() <= 10
+    }
+
+    (early, late) = chain.clashing_years()
+    [band] = marks(chain.markup, "rect") else panic("a chain has one band")
+    expect places.has((early.number, band.number("x")))
+    expect places.has((late.number, band.number("x") + band.number("width")))
+  }
+}
+
+test "an arrow leads to each row that counts on from the one above" (seed: Seed, grade: Grade) {
+  (_, page) = pages(seed, grade)
+  for chain in chains_in(page) {
+    dots = chain.dots().map(dot => (dot.number("cx"), dot.number("cy")))
+    var expected = List<(Int, Int, Int, Int)>()
+    for at in 1..dots.size {
+      if chain.rows[at].quotation.contains("n the year ") { continue }
+      ((from_x, from_y), (x, y)) = (dots[at - 1], dots[at])
+      expected += [(from_x, from_y + 3, from_x, y), (from_x, y, x, y)]
+    }
+
+    // The first line rules the chain off from what's above it.
+    drawn = marks(chain.markup, "line")[1..]
+    expect drawn.map(it => (it.number("x1"), it.number("y1"), it.number("x2"), it.number("y2")))
+      == expected
+
+    for head in marks(chain.markup, "polygon") {
+      [(tip, y), (base, _), _] = head.corners() else panic("an arrowhead has three corners")
+      at = dots.find_where(dot => dot.1 == y) else panic("an arrowhead is on no row")
+      expect [dots[at - 1].0, base, tip, dots[at].0].is_sorted()
+        or [dots[at].0, tip, base, dots[at - 1].0].is_sorted()
+    }
   }
 }
