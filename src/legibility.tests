@@ -1,0 +1,185 @@
+// Measures every word on the finished pages, with the font's real widths and not the estimates that
+// laid them out.
+import ./chronicle { compose }
+import ./key
+import ./printed { Mark, groups, marks, read, ungrouped }
+import ./puzzle { Grade }
+import ./sheet
+
+// In thousandths of the type's size, for Times in roman, italic and bold.
+table widths(c: Char) -> (Int, Int, Int) {
+  'a' or '?'               => (444, 500, 500)
+  'b' or 'd' or 'h' or 'n' or 'p' or 'q' or 'u' => (500, 500, 556)
+  'c' or 'e'               => (444, 444, 444)
+  'f'                      => (333, 278, 333)
+  'i' or 'l'               => (278, 278, 278)
+  'j' or 't'               => (278, 278, 333)
+  'k'                      => (500, 444, 556)
+  'm'                      => (778, 722, 833)
+  'r'                      => (333, 389, 444)
+  's'                      => (389, 389, 389)
+  'v' or 'x' or 'y'        => (500, 444, 500)
+  'w' or 'N'               => (722, 667, 722)
+  'z'                      => (444, 389, 444)
+  'A' or 'V' or 'X'        => (722, 611, 722)
+  'B'                      => (667, 611, 667)
+  'C'                      => (667, 667, 722)
+  'D' or 'U'               => (722, 722, 722)
+  'E'                      => (611, 611, 667)
+  'F' or 'P'               => (556, 611, 611)
+  'G' or 'H' or 'O' or 'Q' => (722, 722, 778)
+  'I'                      => (333, 333, 389)
+  'J'                      => (389, 444, 500)
+  'K'                      => (722, 667, 778)
+  'L' or 'T' or 'Z'        => (611, 556, 667)
+  'M'                      => (889, 833, 944)
+  'R'                      => (667, 611, 722)
+  'S'                      => (556, 500, 556)
+  'W'                      => (944, 833, 1000)
+  'Y'                      => (722, 556, 722)
+  ' ' or '.' or ','        => (250, 250, 250)
+  ':'                      => (278, 333, 333)
+  '+'                      => (564, 675, 570)
+  '-' or '’'               => (333, 333, 333)
+  '—'                      => (1000, 889, 1000)
+  '“' or '”'               => (444, 556, 500)
+  'g' or 'o' or '0'..='9'  => (500, 500, 500)
+  else                     => panic("no width is known for {c}")
+}
+
+data Area { name: Text, left: Int, top: Int, right: Int, bottom: Int }
+
+fn Area.meets(self, other: Area) -> Bool {
+  @left < other.right and other.left < @right and @top < other.bottom and other.top < @bottom
+}
+
+fn Area.is_inside(self, other: Area) -> Bool {
+  other.left <= @left and @right <= other.right and other.top <= @top and @bottom <= other.bottom
+}
+
+// Times rises 0.69 of its size above the baseline, and drops 0.22 below it.
+fn area_of_text(text: Mark) -> Area {
+  (x, y, size) = (text.number("x"), text.number("y"), text.number("font-size"))
+  (is_italic, is_bold) = (text.get("font-style") == "italic", text.get("font-weight") == "bold")
+  thousandths = text.words.char_list().sum(c => {
+    (roman, italic, bold) = widths(c)
+    if is_bold { bold } else if is_italic { italic } else { roman }
+  })
+
+  width = (thousandths * size).ceil_div(1000)
+  left = match text.get("text-anchor") {
+    "start" => x
+    "middle" => x - width / 2
+    else => x - width
+  }
+
+  Area {
+    name: text.words,
+    left,
+    top: y - (size * 69).ceil_div(100),
+    right: left + width,
+    bottom: y + (size * 22).ceil_div(100),
+  }
+}
+
+fn area_of_rectangle(it: Mark) -> Area {
+  (left, top) = (it.number("x"), it.number("y"))
+  Area {
+    name: "a rectangle",
+    left,
+    top,
+    right: left + it.number("width"),
+    bottom: top + it.number("height"),
+  }
+}
+
+fn area_of_polygon(it: Mark) -> Area {
+  (xs, ys) =
+    (it.corners().map(corner => corner.0).sorted(), it.corners().map(corner => corner.1).sorted())
+  Area {
+    name: "a polygon",
+    left: xs[0],
+    top: ys[0],
+    right: xs[xs.size - 1],
+    bottom: ys[ys.size - 1],
+  }
+}
+
+fn text_areas(markup: Str) -> List<Area> { marks(markup, "text").map(text => area_of_text(text)) }
+
+// The rectangles, but for the page's own background.
+fn boxes(markup: Str) -> List<Area> {
+  marks(markup, "rect").filter(it => it.attributes.has("x")).map(it => area_of_rectangle(it))
+}
+
+// A4, less the 6 mm at each edge that a printer may not reach.
+const printable = Area { name: "the page", left: 23, top: 23, right: 771, bottom: 1100 }
+
+// Returns what's wrong with areas that should all be inside `frame`, and clear of each other.
+fn crowding(areas: [Area], frame: Area) -> List<Text> {
+  var found = List<Text>()
+  for at, area in areas {
+    if not area.is_inside(frame) { found.push("{area.name} runs off {frame.name}") }
+    for other in areas[..at] {
+      if area.meets(other) { found.push("{area.name} runs into {other.name}") }
+    }
+  }
+
+  found
+}
+
+// Returns the words that are partly in a box and partly out of it.
+fn straddlers(markup: Str) -> List<Text> {
+  frames = boxes(markup)
+  text_areas(markup)
+    .filter(it => frames.any(box => it.meets(box) and not it.is_inside(box)))
+    .map(it => it.name)
+}
+
+// This leaves out the scrap's tilt, which moves a corner by less than three units.
+fn place_of(scrap: Str) -> Area {
+  some([x, y, _]) = read(scrap.lines()[0], ` transform="translate(* *) rotate(*)">`)
+    else panic("a scrap has no place")
+  (left, top) = (x.to_int() else panic("not a number"), y.to_int() else panic("not a number"))
+  paper = area_of_polygon(marks(scrap, "polygon")[0])
+  Area {
+    name: "a scrap",
+    left: left + paper.left,
+    top: top + paper.top,
+    right: left + paper.right,
+    bottom: top + paper.bottom,
+  }
+}
+
+fn faults_in_sheet(page: Str) -> List<Text> {
+  (frame, scraps) = (ungrouped(page), groups(page, "scrap"))
+  places = scraps.map(scrap => place_of(scrap))
+  crowding(text_areas(frame) + places, printable)
+    + crowding(boxes(frame) + places, printable)
+    + straddlers(frame)
+    + scraps.flat_map(
+      scrap => crowding(text_areas(scrap), area_of_polygon(marks(scrap, "polygon")[0]))
+    )
+}
+
+fn faults_in_key(page: Str) -> List<Text> {
+  shapes = groups(page, "subject")
+    .flat_map(row => boxes(row) + marks(row, "polygon").map(it => area_of_polygon(it)))
+  crowding(text_areas(page) + shapes, printable) + straddlers(ungrouped(page))
+}
+
+test "no words run into each other, or off their scrap, their box or the page" {
+  (grade, first) = (each(Grade.all), each(0..5) * 100)
+  for seed in first..first + 100 {
+    made = compose(seed, grade)
+    faults = faults_in_sheet(sheet.draw(made.realm, made.scraps, made.reference()))
+      + faults_in_key(key.draw(made))
+    expect faults.map(fault => "{made.reference()}: {fault}") == []
+  }
+}
+
+test "the longest number fits at the foot of both pages" {
+  made = compose(Int.max_value(), each(Grade.all))
+  expect faults_in_sheet(sheet.draw(made.realm, made.scraps, made.reference())) == []
+  expect faults_in_key(key.draw(made)) == []
+}
