@@ -10,7 +10,7 @@ import ./sheet
 pub data Limit { earlier: Text, later: Text, most: Int }
 
 pub const year_zero = "year zero"
-const unlimited = 1_000_000
+pub const unlimited = 1_000_000
 
 fn apart(earlier: Str, later: Str, least: Int, most: Int) -> List<Limit> {
   [Limit { earlier, later, most }, Limit { earlier: later, later: earlier, most: -least }]

@@ -1,3 +1,6 @@
+import ./facts { Bound }
+import ./pupil { understand, unlimited, year_zero }
+
 const realm = Kingdom {
   name: "Ashland",
   subjects: [
@@ -41,3 +44,45 @@ expect plain(:during(8, 1, 2)) == "The great flood came during the reign of King
 expect turned(:during(2, 6, 7)) == "During the building of Elmby Abbey, King Ivo died."
 
 expect capitalized("") == "" and capitalized("the Heron") == "The Heron"
+
+const dates_by_clause: Map<Text, Date> = Map.of_pairs([
+  (year_zero, 0),
+  ("king ivo was crowned", 1),
+  ("king ivo died", 2),
+  ("queen una was crowned", 2),
+  ("queen una died", 3),
+  ("the heron set sail", 4),
+  ("the heron came home", 5),
+  ("elmby abbey was begun", 6),
+  ("elmby abbey was finished", 7),
+  ("the great flood came", 8),
+])
+
+fn bounds_read_from(words: Str) -> Set<Bound> {
+  Set.of(understand(words).filter(it => it.most != unlimited).map(it => Bound {
+    from: dates_by_clause[it.later],
+    to: dates_by_clause[it.earlier],
+    least: -it.most,
+  }))
+}
+
+test "in every style, a pupil reads a sentence as meaning just what its fact does" {
+  style = Style { is_turned: each(false, true), names_death: each(false, true) }
+  date = each(1..realm.years.size)
+  var all: List<Fact> = [:dated(date, 300), :dated(date, 1008)]
+  for span in realm.spans() { all.push(:during(date, span.first, span.last)) }
+  for other in 1..realm.years.size {
+    all += [:before(date, other), :exactly(date, other, 0)]
+    for gap in 1..=30 {
+      all += [
+        :exactly(date, other, gap),
+        :at_least(date, other, gap),
+        :soon_after(date, other, gap),
+      ]
+    }
+  }
+
+  for fact in all {
+    expect bounds_read_from(sentence(realm, fact, style)) == Set.of(fact.bounds())
+  }
+}
