@@ -15,3 +15,32 @@ test "different seeds give different puzzles" {
   grade = each(Grade.all)
   expect Set.of(List.filled_by(50, seed => compose(seed, grade).puzzle.draft.truth)).size == 50
 }
+
+test "a seed's puzzles at different grades share a kingdom's name or first year only by chance" {
+  (a, b) = each((Grade.easy, Grade.medium), (Grade.easy, Grade.hard), (Grade.medium, Grade.hard))
+  pairs = List.filled_by(200, seed => (compose(seed, a).realm, compose(seed, b).realm))
+  expect pairs.count(((x, y)) => x.name == y.name) <= 10
+  expect pairs.count(((x, y)) => x.years[1] == y.years[1]) <= 3
+}
+
+// Returns what a pupil could notice about a scrap without reading its dates.
+fn looks_of(scrap: Scrap) -> List<Text> {
+  [scrap.letter, scrap.source, if scrap.aside is none { "no aside" } else { "an aside" }]
+}
+
+test "no letter, source or lack of an aside is the mistake twice or half as often as by chance" {
+  grade = each(Grade.all)
+  var seen = Map<Text, Int>(), false_ones = Map<Text, Int>(), scrap_count = 0
+  for seed in 0..1500 {
+    made = compose(seed, grade)
+    scrap_count = made.scraps.size
+    for look in made.scraps.flat_map(scrap => looks_of(scrap)) { seen.increment(look) }
+    for look in looks_of(made.scraps[made.puzzle.draft.culprit]) { false_ones.increment(look) }
+  }
+
+  // The extra five allow for a look that's too rare to judge.
+  for look, count in seen {
+    (expected, found) = (count / scrap_count, false_ones.get(look) else 0)
+    expect found <= 2 * expected + 5 and expected <= 2 * found + 5
+  }
+}

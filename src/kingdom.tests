@@ -29,3 +29,21 @@ test "every kingdom keeps the norms" (seed: Int) {
   kingdom = invent_from(seed)
   expect kingdom.norms().all(norm => norm.is_true(kingdom.years))
 }
+
+// Returns the shortest and longest that the norms let a span be.
+fn allowed_lengths(kingdom: Kingdom, span: Subject) -> (Int?, Int?) {
+  allowed = List.filled_by(40, gap => gap).filter(gap => {
+    facts.find_timeline(
+      kingdom.norms() + [:exactly(span.first, span.last, gap)],
+      kingdom.years.size,
+    ) is not none
+  })
+
+  (allowed.min(), allowed.max())
+}
+
+test "the norms allow a reign 12 to 27 years, a voyage 2 to 9 and a building 6 to 20" {
+  kingdom = invent_from(0)
+  expect kingdom.spans().map(span => allowed_lengths(kingdom, span))
+    == [(12, 27), (12, 27), (12, 27), (12, 27), (2, 9), (6, 20)]
+}

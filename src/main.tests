@@ -1,5 +1,5 @@
 // These tests run the real main on a simulated machine.
-import server/scenarios { CommandResult, read_file, run_command }
+import server/scenarios { CommandResult, read_file, run_command, write_file }
 
 fn with_tool(scene: fn()) {
   scenarios.run(main, autostart: false, files: [("taken", "")], scene)
@@ -58,6 +58,36 @@ test "a random puzzle can be made again from its number" with scenarios {
   })
 }
 
+test "random puzzles differ, and their numbers are below a million" with scenarios {
+  with_tool(() => {
+    seeds =
+      List.filled_by(20, _ => run_command("save out -g easy").stdout.split('-').list()[1].to_int())
+    expect seeds.all(seed => seed is some(0..=999_999)) and Set.of(seeds).size == 20
+  })
+}
+
+test "save replaces files of the same name, and leaves others alone" with scenarios {
+  with_tool(() => {
+    for name in ["easy-7-sheet.svg", "easy-7-key.svg", "easy-8-key.svg"] {
+      write_file("out/{name}", "old")
+    }
+
+    expect run_command("save out -s 7 -g easy").exit_code == 0
+    expect read_file("out/easy-7-sheet.svg") == run_command("sheet -s 7 -g easy").stdout
+    expect read_file("out/easy-7-key.svg") == run_command("key -s 7 -g easy").stdout
+    expect read_file("out/easy-8-key.svg") == "old"
+  })
+}
+
+test "no sheet is saved if its key can't be" with scenarios {
+  with_tool(() => {
+    write_file("out/easy-7-key.svg/in-the-way", "")
+    outcome = run_command("save out -s 7 -g easy")
+    expect outcome.exit_code == 1 and outcome.stdout == ""
+    expect read_file("out/easy-7-sheet.svg") is none
+  })
+}
+
 test "save exits with 1 if it can't write" with scenarios {
   with_tool(() => {
     outcome = run_command("save taken")
@@ -74,6 +104,7 @@ test "a wrong command line exits with 2" with scenarios {
       "key",
       "sheet -s x",
       "sheet --seed=-1",
+      "sheet --seed 9223372036854775808",
       "sheet -s 1 -g brutal",
     ] {
       outcome = run_command(arguments)

@@ -57,3 +57,34 @@ test "on finished sheets, each form of scrap is true at least as often as it's f
 
   expect lead.keys().filter(form => lead[form] < 0) == []
 }
+
+test "each grade has its number of scraps and years, and its cast" (seed: Int, grade: Grade) {
+  var rng = random.new(seed)
+  (realm, fair) = make(edit rng, grade)
+  voyages = realm.subjects.count(it => it.kind == :voyage)
+  buildings = realm.subjects.count(it => it.kind == :building)
+  counts = (fair.draft.facts.size, realm.years.size - 1)
+  match grade {
+    :easy => expect counts == (9, 6) and voyages + buildings == 1
+    :medium => expect counts == (14, 9) and voyages == 1 and buildings == 1
+    :hard => expect counts == (18, 12) and voyages == 1 and buildings == 1
+  }
+
+  reigns = realm.reigns().map(reign => (reign.first, reign.last))
+  expect fair.draft.facts.any(fact => fact is :during(_, first, last) and reigns.has((first, last)))
+}
+
+test "a limit is a multiple of five years, and an easy mistake is a wrong number" (
+  seed: Int,
+  grade: Grade,
+) {
+  draft = draft_from(seed, grade)
+  for fact in draft.facts + [draft.correction] {
+    if fact is :at_least(_, _, gap) { expect gap % 5 == 0 and gap >= 5 }
+    if fact is :soon_after(_, _, gap) { expect gap % 5 == 0 and gap >= 10 }
+  }
+
+  if grade == :easy {
+    expect draft.facts[draft.culprit] is :dated(_, _) | :exactly(_, _, _)
+  }
+}
