@@ -1,6 +1,6 @@
 // Measures every word on the finished pages, with the font's real widths and not the estimates that
 // laid them out.
-import ./chronicle { compose }
+import ./chronicle { Seed, compose }
 import ./key
 import ./printed { Mark, groups, marks, read, ungrouped }
 import ./puzzle { Grade }
@@ -182,4 +182,28 @@ test "the longest number fits at the foot of both pages" {
   made = compose(Int.max_value(), each(Grade.all))
   expect faults_in_sheet(sheet.draw(made.realm, made.scraps, made.reference())) == []
   expect faults_in_key(key.draw(made)) == []
+}
+
+fn is_dark(color: Str) -> Bool {
+  if color == "white" or color == "none" { return false }
+  [1, 3, 5].sum(at => color[at..at + 2].parse_digits(16) else panic("can't read {color}")) < 384
+}
+
+test "words are dark on pale paper, or pale on a dark badge" (seed: Seed, grade: Grade) {
+  made = compose(seed, grade)
+  for page in [sheet.draw(made.realm, made.scraps, made.reference()), key.draw(made)] {
+    papers =
+      marks(ungrouped(page), "rect") + groups(page, "scrap").flat_map(it => marks(it, "polygon"))
+    expect papers.all(it => not is_dark(it.get("fill")))
+
+    badges = marks(page, "circle").filter(it => is_dark(it.get("fill")))
+    for text in marks(page, "text") {
+      is_on_badge = badges.any(it => {
+        it.number("cx") == text.number("x")
+          and (it.number("cy") - text.number("y")).abs() < it.number("r")
+      })
+
+      expect is_dark(text.get("fill")) != is_on_badge
+    }
+  }
 }

@@ -50,6 +50,14 @@ fn read_axis(page: Str) -> Map<Int, Int> {
   axis
 }
 
+test "the timeline's grid lines stand on its labeled years" (seed: Seed, grade: Grade) {
+  frame = ungrouped(key.draw(compose(seed, grade)))
+  grid = marks(frame, "line").filter(it => it.number("y2") - it.number("y1") > 5)
+  labels = marks(frame, "text").filter(it => it.words.to_int() is not none)
+  expect grid.map(it => (it.number("x1"), it.number("x2")))
+    == labels.map(it => (it.number("x"), it.number("x")))
+}
+
 fn middle_of(numbers: [Int]) -> Int { numbers.sum() / numbers.size }
 
 // Returns where the ends of a row's bar are, or the center of its diamond, and then its height on
