@@ -88,6 +88,8 @@ pub fn suspects(clashes: [Chain], scrap_count: Size) -> List<Size> {
 
 // Returns the same chain, begun at `date` if it passes through it.
 pub fn Chain.starting_at(self, date: Date) -> Chain {
+  claim every step in result.steps { @relies_on(step.scrap) }
+
   at = @steps.find_where(step => step.bound.from == date) else return self
   Chain { steps: @steps[at..] + @steps[..at] }
 }

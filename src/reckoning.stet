@@ -38,6 +38,9 @@ pub spec fn ends_in_clash(it: Reckoning) -> Bool {
 pub fn follow(chain: Chain, all: [Fact], truth: [Int]) -> Reckoning {
   claim every at in 0..result.stops.size { is_earned(result.stops, at, all) }
   claim ends_in_clash(result)
+  claim every stop in result.stops {
+    if stop.scrap is some(scrap) { chain.relies_on(scrap) }
+  }
 
   reckoning = walk(chain, all, truth)
   if not reckoning.is_sound(all) { panic("a chain's reasoning doesn't follow") }
