@@ -6,16 +6,20 @@ None.
 ## Rules that must always hold
 1. The scraps on a sheet can't all be true.
 2. Take away the scrap that the key blames, and the rest agree. Take away any other, and they don't.
-3. Above the easiest grade, no two scraps alone contradict each other.
-4. The key is right: its timeline fits every scrap but the false one, and its chains really clash.
+3. Above the easiest grade, no two scraps alone contradict each other. At the hardest, no three do.
+4. The key is right: its timeline fits every scrap but the false one, and its two chains really
+   clash and share only that scrap. Its pictures show the same years as its words.
 5. A scrap's words mean, in whole years, just what the program reasoned with.
 6. The sheet doesn't give the answer away, and everything on it can be read. Read by itself, with
    the order of the rulers, the false scrap is one that could have been true on another sheet. How
    early or late a calendar year is doesn't count.
-7. The same seed and grade give the same puzzle, so a key always matches its sheet.
+7. The same seed and grade give the same puzzle in every later version, so a key always matches a
+   sheet that was printed earlier. That covers the kingdom, the scraps' letters and sentences, the
+   answer and the years. Sources, remarks, layout and the key's choice of chains may change.
 8. A pupil may trust the order of the rulers and the sheet's rules for counting, which are never the
    mistake. The answer is the same with or without assuming that things end after they begin.
 9. There are three grades.
+10. The true scraps give every year that the sheet has a blank for.
 
 ## Other rules that a user would notice
 - "During" includes the first year and the last. "Before" and "after" never mean in the same year.
@@ -31,4 +35,5 @@ None.
 - A scrap's source and its remark in italics are only for color, and are no clue.
 - The same seed gives unrelated puzzles at different grades.
 - A seed is a whole number from 0 to 2^63 - 1. A random one is below a million.
-- `save` makes its folder if it's missing, and replaces files of the same name.
+- `save` makes its folder if it's missing, and replaces files of the same name. It saves the key
+  first, so a failure leaves no new sheet without one.

@@ -29,30 +29,54 @@ It exits with 2 for a wrong command line, and with 1 if it can't write.
 
 ## What's proved, and what's tested
 
+### Checked on every run, by checks that are proved
 Every puzzle is checked as it's made, and the program would stop rather than print one that failed.
-The check is **proved** to pass only a puzzle in which, in whole years:
+The check (src/puzzle.stet) is **proved** to pass only a puzzle in which, in whole years:
 
 - No timeline at all makes every statement true.
 - The key's timeline makes all but the blamed statement true, and its correction too.
-- The false statement, by itself, fits some timeline that keeps the puzzle's norms, which are the
-  limits that every kingdom keeps.
+- Those true statements give every year on the key's timeline. No other years fit them.
 - If any other statement is removed instead, there's still no timeline that fits.
-- No timeline fits all the statements of a chain in the key.
-- Above the easy grade, any two statements can be true together, even with the puzzle's ground
-  rules.
+- The key has two chains. No timeline fits all the statements of either, and the false statement is
+  the only one that's in both.
+- Above the easy grade, any two statements can be true together, and at the hard grade any three.
+- The false statement, by itself, fits some timeline that keeps the kingdom's norms, which are the
+  limits that every kingdom keeps.
 
-The proofs are about the statements before they're put into English (src/puzzle.stet). These are
-**only tested**:
+The clashes and the years don't need a pupil to assume that things end after they begin, and the
+statements that agree still do for a pupil who assumes it.
 
-- That the search always ends with a puzzle that passes the check.
-- That the printed pages say the same as what was checked. A simulated pupil (src/pupil.tests)
-  reads their English, solves the puzzle another way, and checks each line of the key's chains.
-- That the ground rules say that the rulers come in order, and that everything ends after it begins.
+A chain's reasoning is checked in the same way whenever a key is drawn (src/reckoning.stet). That
+check is **proved** to pass only if each line follows from the scrap that it quotes and the line
+above, apart from a first line that supposes a year, and if the conclusion takes two of the lines
+that can't both be right about one date.
+
+It's also **proved** that a chain's lines quote only that chain's statements, that a puzzle is
+checked against the years and rules of the kingdom that's drawn, and that there's one scrap for each
+checked statement, worded from it.
+
+### Only tested
+The proofs stop at statements and years. They don't cover the English or the drawing, and they take
+`holds` in src/facts.stet as the meaning of a statement.
+
+- That the search always ends, with a puzzle and reasoning that pass their checks.
+- That a sentence means what its statement does. A simulated pupil (src/pupil.tests) reads every
+  form of sentence, and solves the printed sheets another way.
+- That the sheet has the right rules for counting and order of rulers, a blank for each year, and no
+  other words that could hint at the answer (src/sheet.tests).
+- That the key prints what was checked. A simulated teacher (src/teacher.tests) reads its verdict,
+  its years in red and each chain's conclusion, and measures its bars, dots and arrows against their
+  years.
+- That a seed keeps its puzzle. The scraps, their letters, the answer and the years are pinned for
+  2,600 seeds of each grade (src/pinned.tests).
+- That an easy puzzle has two scraps that clash outright, and that each grade has the numbers of
+  scraps and years in the table above.
+- That each ruler is crowned in the year that the last one died.
 - That the norms say how long a reign, a voyage and a building can last, and that everything happens
   in the rulers' time.
-- That a false scrap is worded as true ones are, and that no form of scrap is false more often than
-  it's true. The tests count them over thousands of sheets and kingdoms.
-- That a hard puzzle takes four scraps to show a contradiction, and that the true scraps fix every
-  year on the key's timeline.
-- That the false scrap can be anywhere on the sheet, and that a seed repeats its puzzle.
-- That the words fit their places, in Times New Roman or a font of the same widths.
+- That a false scrap is worded as true ones are, that no form of scrap is false more often than it's
+  true, and that a scrap's letter and source are no clue. The tests count them over thousands of
+  sheets and kingdoms.
+- That no words run into each other or off their scrap, box or page, in Times New Roman or a font of
+  the same widths (src/legibility.tests). That leaves out the slight tilt of a scrap.
+- The command line, and saving.
