@@ -170,8 +170,6 @@ fn gives_every_year(draft: Draft) -> Bool {
     invariant gives_those(draft, is_given)
 
     for scrap, fact in draft.facts {
-      invariant gives_those(draft, is_given)
-
       (a, b) = fact.exact_ends() else continue
       if scrap != draft.culprit and (is_given[a] or is_given[b]) {
         is_given[a] = true
