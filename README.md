@@ -52,7 +52,7 @@ above, apart from a first line that supposes a year, and if the conclusion takes
 that can't both be right about one date.
 
 It's also **proved** that a chain's lines quote only that chain's statements, that a puzzle is
-checked against the years and rules of the kingdom that's drawn, and that there's one scrap for each
+checked against the years and rules of its own chronicle's kingdom, and that there's one scrap for each
 checked statement, worded from it.
 
 ### Only tested
