@@ -5,6 +5,10 @@ import ./key
 import ./puzzle { Grade }
 import ./sheet
 
+// Any other way to print ends the program with a code of its own if the output is lost. The two
+// functions of cli are only left to report a wrong command line, which goes to standard error.
+claim never uses Console except [io.write_stdout, cli.read, cli.report]
+
 // Makes chronology puzzles in which just one scrap of a chronicle can be the mistake.
 type Command =
   | save(folder: cli.File, SaveChoice)  // save a sheet and its key in a folder, as SVG
