@@ -36,4 +36,5 @@ None.
 - The same seed gives unrelated puzzles at different grades.
 - A seed is a whole number from 0 to 2^63 - 1. A random one is below a million.
 - `save` makes its folder if it's missing, and replaces files of the same name. It saves the key
-  first, so a failure leaves no new sheet without one.
+  first, so a failure leaves no new sheet without one. It names the files once both are saved, and
+  keeps them even if it can't print that.

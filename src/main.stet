@@ -35,15 +35,19 @@ const random_seeds = 1_000_000
 fn sheet_of(made: Chronicle) -> Text { sheet.draw(made.realm, made.scraps, made.reference()) }
 
 // The files are named for the puzzle, so a sheet never sits beside another puzzle's key. The key
-// comes first, so that a failure leaves no sheet without one.
+// comes first, so that a failure leaves no sheet without one. The report comes last, so that losing
+// it costs no page.
 fn save(folder: Path, seed: Seed, grade: Grade) {
   made = chronicle.compose(seed, grade)
   io.make_folders(folder)
+  var report = ""
   for (part, page) in [("key", key.draw(made)), ("sheet", sheet_of(made))] {
     name = "{grade.name}-{seed}-{part}.svg"
     io.save("{folder}/{name}", page)
-    Console.print("saved {name}")
+    report.add("saved {name}\n")
   }
+
+  io.write_stdout(report)
 }
 
 fn run(command: Command) {
@@ -55,8 +59,17 @@ fn run(command: Command) {
   }
 }
 
+fn print_help(lines: [LogLine]) { io.write_stdout(lines.map(line => "{line}\n").join("")) }
+
+fn report_unwritten(e: io.Error) -> u8 { io.report(1, "historian: {e}") }
+
 fn main() -> u8 {
-  command = cli.read<Command>("historian") catch e { return cli.report(e) }
-  run(command) catch e { return io.report(1, "historian: {e}") }
+  command = cli.read<Command>("historian", prints_help: false) catch stop {
+    if stop.reason != :help { return cli.report(stop) }
+    print_help(stop.help) catch e { return report_unwritten(e) }
+    return 0
+  }
+
+  run(command) catch e { return report_unwritten(e) }
   0
 }

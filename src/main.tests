@@ -95,6 +95,17 @@ test "save exits with 1 if it can't write" with scenarios {
   })
 }
 
+test "help is printed for the program, and for each command" with scenarios {
+  with_tool(() => {
+    for command in ["", "save", "sheet", "key"] {
+      outcome = run_command("{command} --help")
+      expect outcome.exit_code == 0 and outcome.stderr == ""
+      expect outcome.stdout.starts_with("usage: historian {command}")
+      expect outcome.stdout.ends_with("\n  -h, --help\n")
+    }
+  })
+}
+
 test "a wrong command line exits with 2" with scenarios {
   with_tool(() => {
     for arguments in [
