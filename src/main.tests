@@ -5,18 +5,23 @@ fn with_tool(scene: fn()) {
   scenarios.run(main, autostart: false, files: [("taken", "")], scene)
 }
 
+// These two expect just the pages that the pupil's and the teacher's tests read.
 test "sheet prints the chosen puzzle, which is medium by default" with scenarios {
+  grade = each(Grade.all)
+  made = chronicle.compose(7, grade)
   with_tool(() => {
-    expect run_command("sheet --seed 7 --grade hard")
-      == CommandResult { stdout: sheet_of(chronicle.compose(7, :hard)) }
+    expect run_command("sheet --seed 7 --grade {grade.name}")
+      == CommandResult { stdout: sheet.draw(made.realm, made.scraps, made.reference()) }
     expect run_command("sheet -s 0").stdout.contains("Medium puzzle no. 0")
   })
 }
 
 test "key prints the key to the same puzzle" with scenarios {
+  grade = each(Grade.all)
   with_tool(() => {
-    expect run_command("key -s 7 -g easy")
-      == CommandResult { stdout: key.draw(chronicle.compose(7, :easy)) }
+    expect run_command("key -s 7 -g {grade.name}")
+      == CommandResult { stdout: key.draw(chronicle.compose(7, grade)) }
+    expect run_command("key -s 0").stdout.contains("Medium puzzle no. 0")
   })
 }
 
