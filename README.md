@@ -49,7 +49,8 @@ statements that agree still do for a pupil who assumes it.
 A chain's reasoning is checked in the same way whenever a key is drawn (src/reckoning.stet). That
 check is **proved** to pass only if each line follows from the scrap that it quotes and the line
 above, apart from a first line that supposes a year, and if the conclusion takes two of the lines
-that can't both be right about one date.
+that can't both be right about one date. If a year is supposed, the lines would follow just as well
+from any other, so the clash isn't the fault of that year.
 
 It's also **proved** that a chain's lines quote only that chain's statements, that a puzzle is
 checked against the years and rules of its own chronicle's kingdom, and that there's one scrap for each

@@ -14,9 +14,11 @@ pub data Stop {
 pub data Reckoning { stops: List<Stop>, early: Stop, late: Stop }
 
 // The meaning of a stop, which the key words as "in 412" or "in 412 or later".
-pub spec fn is_so(stop: Stop, years: [Int]) -> Bool {
+pub spec fn is_so(stop: Stop, years: [Int]) -> Bool { is_so_if_moved(stop, 0, years) }
+
+spec fn is_so_if_moved(stop: Stop, shift: Int, years: [Int]) -> Bool {
   year = distance(years, epoch, stop.date)
-  if stop.is_limit { year >= stop.year } else { year == stop.year }
+  if stop.is_limit { year >= stop.year + shift } else { year == stop.year + shift }
 }
 
 // Whether a stop follows from its scrap and the stop above. Only the first may be just supposed.
@@ -28,6 +30,28 @@ pub spec fn is_earned(stops: [Stop], at: Size, all: [Fact]) -> Bool {
   }
 }
 
+// Whether the fact gets from one stop to the other, however far both are moved along the calendar.
+spec fn leads_anywhere(fact: Fact, from: Stop, to: Stop) -> Bool {
+  every shift: Int {
+    every years: List<Int> {
+      if holds(fact, years) and is_so_if_moved(from, shift, years) {
+        is_so_if_moved(to, shift, years)
+      }
+    }
+  }
+}
+
+// Whether a stop would still follow if another year had been supposed. Without that, a clash might
+// only show that the supposed year was wrong.
+pub spec fn follows_from_any_start(stops: [Stop], at: Size, all: [Fact]) -> Bool {
+  0 < at < stops.size
+    and stops[at].scrap is some(scrap)
+    and scrap < all.size
+    and leads_anywhere(all[scrap], stops[at - 1], stops[at])
+}
+
+pub spec fn is_supposed(stops: [Stop]) -> Bool { stops.size > 0 and stops[0].scrap is none }
+
 pub spec fn ends_in_clash(it: Reckoning) -> Bool {
   it.stops.has(it.early)
     and it.stops.has(it.late)
@@ -37,6 +61,10 @@ pub spec fn ends_in_clash(it: Reckoning) -> Bool {
 
 pub fn follow(chain: Chain, all: [Fact], truth: [Int]) -> Reckoning {
   claim every at in 0..result.stops.size { is_earned(result.stops, at, all) }
+  claim if is_supposed(result.stops) {
+    every at in 1..result.stops.size { follows_from_any_start(result.stops, at, all) }
+  }
+
   claim ends_in_clash(result)
   claim every stop in result.stops {
     if stop.scrap is some(scrap) { chain.relies_on(scrap) }
@@ -81,13 +109,18 @@ fn Reckoning.is_sound(self, all: [Fact]) -> Bool {
     every at in 0..@stops.size { is_earned(@stops, at, all) }
   }
 
+  claim if result and is_supposed(@stops) {
+    every at in 1..@stops.size { follows_from_any_start(@stops, at, all) }
+  }
+
   claim if result { ends_in_clash(self) }
 
   for at, stop in @stops {
     if stop.scrap is some(scrap) {
       fact = all.get(scrap) else return false
       is_from_above = at > 0 and leads(fact, @stops[at - 1], stop)
-      if not is_from_above and not leads(fact, year_zero, stop) { return false }
+      is_from_calendar = @stops[0].scrap is not none and leads(fact, year_zero, stop)
+      if not is_from_above and not is_from_calendar { return false }
     } else if at > 0 {
       return false
     }
@@ -107,6 +140,8 @@ fn leads(fact: Fact, from: Stop, to: Stop) -> Bool {
       if holds(fact, years) and is_so(from, years) { is_so(to, years) }
     }
   }
+
+  claim if result { leads_anywhere(fact, from, to) }
 
   gap = to.year - from.year
   is_no_earlier = fact.bounds().has(Bound { from: from.date, to: to.date, least: gap })

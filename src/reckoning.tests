@@ -59,3 +59,11 @@ test "a conclusion is unsound unless two of the lines disagree about one date" {
   late = each(it.early, it.stops[1], Stop { ..it.late, year: 405 })
   expect not Reckoning { ..it, late }.is_sound(loose)
 }
+
+test "reasoning is unsound if it only shows that the year it supposed was wrong" {
+  agreeing: List<Fact> = [:exactly(1, 2, 10), :dated(2, 410)]
+  supposed = Stop { scrap: none, date: 1, year: 404, is_limit: false }
+  late = Stop { scrap: 0, date: 2, year: 414, is_limit: false }
+  early = Stop { scrap: 1, date: 2, year: 410, is_limit: false }
+  expect not Reckoning { stops: [supposed, late, early], early, late }.is_sound(agreeing)
+}
