@@ -1,5 +1,6 @@
 // A puzzle as its readers meet it: lettered scraps, each from a source of its own.
 import random
+import ./dice { chance, pick }
 import ./facts { Fact }
 import ./kingdom { Kind, Kingdom }
 import ./maker
@@ -91,13 +92,21 @@ pub fn compose(seed: Seed, grade: Grade) -> Chronicle {
     }
   }
 
+  // What a seed makes can't depend on a draw that a later release of Stet may change.
+  claim random.Rng.between never called and random.Rng.chance never called
+  claim random.Rng.choice never called
+
   // Each grade has its own stream, so that an easy key gives away nothing about a hard sheet.
   var rng = random.stream(seed, Int(grade))
   (realm, fair) = maker.make(edit rng, grade)
   draft = fair.draft
 
   // Nothing about a scrap's looks depends on whether it's the culprit.
-  styles = draft.facts.map(_ => Style { is_turned: rng.chance(0.5), names_death: rng.chance(0.5) })
+  styles = draft.facts.map(_ => Style {
+    is_turned: chance(edit rng, 0.5),
+    names_death: chance(edit rng, 0.5),
+  })
+
   cited = rng.sample(sources, draft.facts.size)
   var scraps = List<Scrap>()
   for at, fact in draft.facts {
@@ -106,7 +115,7 @@ pub fn compose(seed: Seed, grade: Grade) -> Chronicle {
     scraps.push(Scrap {
       letter: "{Char(u8(Int('A') + at))}",
       sentence: wording.sentence(realm, fact, styles[at]),
-      aside: rng.choice(unused),
+      aside: if unused.is_empty() { none } else { pick(edit rng, unused) },
       source: cited[at],
     })
   }

@@ -1,7 +1,8 @@
 // Draws true statements about a kingdom, and turns one into a believable mistake.
 import random { Rng }
+import ./dice { between, chance, pick }
 import ./facts { Date, Fact, epoch }
-import ./kingdom { Kingdom, pick }
+import ./kingdom { Kingdom }
 
 // Dates that are further apart aren't compared, which keeps the arithmetic light.
 const widest_gap = 30
@@ -32,7 +33,7 @@ pub fn exact_fact(edit rng: Rng, kingdom: Kingdom) -> Fact {
 pub fn loose_fact(edit rng: Rng, kingdom: Kingdom) -> Fact {
   years = kingdom.years
   loop {
-    if rng.chance(0.6) {
+    if chance(edit rng, 0.6) {
       date = any_date(edit rng, kingdom)
       span = pick(edit rng, kingdom.spans())
       if years[span.first] < years[date] < years[span.last] {
@@ -45,7 +46,7 @@ pub fn loose_fact(edit rng: Rng, kingdom: Kingdom) -> Fact {
     (earlier, later) = nearby_dates(edit rng, kingdom)
     gap = years[later] - years[earlier]
     if gap == 0 or is_order_obvious(kingdom, earlier, later) { continue }
-    return if rng.chance(0.5) {
+    return if chance(edit rng, 0.5) {
       lower_limit(earlier, later, gap)
     } else {
       upper_limit(earlier, later, gap)
@@ -71,7 +72,7 @@ fn upper_limit(earlier: Date, later: Date, gap: Int) -> Fact {
 pub fn falsify(edit rng: Rng, kingdom: Kingdom, fact: Fact) -> Fact? {
   claim if result is some(mistake) { not facts.holds(mistake, kingdom.years) }
 
-  slip = rng.between(3, 10) * pick(edit rng, [-1, 1])
+  slip = between(edit rng, 3, 10) * pick(edit rng, [-1, 1])
   mistake: Fact = match fact {
     :dated(date, year) => :dated(date, year + slip)
     :exactly(earlier, later, _) =>
@@ -89,7 +90,7 @@ pub fn falsify(edit rng: Rng, kingdom: Kingdom, fact: Fact) -> Fact? {
       // The scribe has named the wrong ruler.
       reigns = kingdom.reigns()
       if not reigns.any(reign => reign.first == first) { return none }
-      wrong = try rng.choice(reigns.filter(reign => reign.first == last or reign.last == first))
+      wrong = pick(edit rng, reigns.filter(reign => reign.first == last or reign.last == first))
       :during(date, wrong.first, wrong.last)
     }
   }
@@ -116,7 +117,7 @@ pub fn overlap(a: Fact, b: Fact) -> Bool {
 }
 
 fn any_date(edit rng: Rng, kingdom: Kingdom) -> Date {
-  rng.between(epoch + 1, kingdom.years.size - 1)
+  between(edit rng, epoch + 1, kingdom.years.size - 1)
 }
 
 // Returns two different dates, the earlier one first.

@@ -1,5 +1,6 @@
 // An invented kingdom, and what really happened in it.
 import random { Rng }
+import ./dice { between, pick }
 import ./facts { Date, Fact, epoch, holds, year_of }
 
 pub table Event | title: Str   | clause: Str {
@@ -49,13 +50,11 @@ const realm_endings: List<Text> = ["avia", "mark", "oria", "land", "esse", "ovy"
 const town_endings: List<Text> = ["ford", "wick", "by", "stow", "mere"]
 const works: List<Text> = ["Abbey", "Bridge", "Castle", "Tower", "Minster", "Library"]
 
-pub fn pick<T: Copy>(edit rng: Rng, choices: [T]) -> T { choices[rng.below(choices.size)] }
-
 pub fn invent(edit rng: Rng, cast: Cast) -> Kingdom {
   require cast.reigns >= 2
 
   name = pick(edit rng, stems) + pick(edit rng, realm_endings)
-  start = rng.between(300, 900)
+  start = between(edit rng, 300, 900)
   var kingdom = Kingdom { name, subjects: [], years: [0, start] }
   for ruler in rng.sample(rulers, cast.reigns) {
     first = kingdom.years.size - 1
@@ -66,17 +65,17 @@ pub fn invent(edit rng: Rng, cast: Cast) -> Kingdom {
   end = kingdom.years[kingdom.years.size - 1]
   for ship in rng.sample(ships, cast.voyages) {
     length = any_length(edit rng, :voyage)
-    kingdom.add_span(:voyage, "the {ship}", rng.between(start, end - length), length)
+    kingdom.add_span(:voyage, "the {ship}", between(edit rng, start, end - length), length)
   }
 
   for work in rng.sample(works, cast.buildings) {
     town = pick(edit rng, stems) + pick(edit rng, town_endings)
     length = any_length(edit rng, :building)
-    kingdom.add_span(:building, "{town} {work}", rng.between(start, end - length), length)
+    kingdom.add_span(:building, "{town} {work}", between(edit rng, start, end - length), length)
   }
 
   for event in rng.sample(Event.all, cast.events) {
-    date = kingdom.add_date(rng.between(start, end))
+    date = kingdom.add_date(between(edit rng, start, end))
     kingdom.subjects.push(Subject {
       kind: :event(event),
       name: event.title,
@@ -90,7 +89,7 @@ pub fn invent(edit rng: Rng, cast: Cast) -> Kingdom {
 
 fn any_length(edit rng: Rng, kind: Kind) -> Int {
   (fewest, most) = lengths(kind)
-  rng.between(fewest, most)
+  between(edit rng, fewest, most)
 }
 
 fn Kingdom.add_date(edit self, year: Int) -> Date {

@@ -1,9 +1,10 @@
 // Searches for a puzzle: writes true statements, falsifies one, and adds evidence against it.
 import random { Rng }
 import ./chains { Chain, find_clashes, suspects }
+import ./dice { chance, pick }
 import ./evidence { exact_fact, falsify, loose_fact, overlap }
 import ./facts { Fact, find_timeline }
-import ./kingdom { Cast, Kingdom, pick }
+import ./kingdom { Cast, Kingdom }
 import ./puzzle { Draft, Grade, Puzzle }
 
 data Recipe {
@@ -84,7 +85,7 @@ fn try_draft(edit rng: Rng, realm: Kingdom, grade: Grade, recipe: Recipe) -> Dra
 }
 
 fn any_fact(edit rng: Rng, realm: Kingdom, chance_of_loose: F64) -> Fact {
-  if rng.chance(chance_of_loose) {
+  if chance(edit rng, chance_of_loose) {
     loose_fact(edit rng, realm)
   } else {
     exact_fact(edit rng, realm)

@@ -2,6 +2,7 @@
 import markup
 import random
 import ./chronicle { Scrap }
+import ./dice { pick }
 import ./kingdom { Kingdom, Subject }
 import ./svg { Pen, center, faded, margin, red, right }
 import ./wording { capitalized }
@@ -109,7 +110,7 @@ fn draw_scrap(scrap: Scrap, x: Int, middle: Int, layout: Layout) -> Html {
   var rng = random.new(scrap.sentence.bytes.sum(byte => Int(byte)) * 1000 + x + middle)
   credit = Pen { size: 11, color: faded, anchor: :end }
   parts: List<Html> = [
-    svg.polygon(torn_edge(edit rng, height), kingdom.pick(edit rng, parchments), svg.rule),
+    svg.polygon(torn_edge(edit rng, height), pick(edit rng, parchments), svg.rule),
     svg.text(20, top + 6, scrap.letter, Pen { size: 23, face: :bold, color: red, anchor: :middle }),
     svg.paragraph(text_left, top, lines, pen),
     svg.paragraph(text_left, top + lines.size * pen.leading(), aside, small),
