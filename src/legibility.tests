@@ -93,17 +93,12 @@ fn area_of_rectangle(it: Mark) -> Area {
   }
 }
 
-fn area_of_polygon(it: Mark) -> Area {
-  (xs, ys) =
-    (it.corners().map(corner => corner.0).sorted(), it.corners().map(corner => corner.1).sorted())
-  Area {
-    name: "a polygon",
-    left: xs[0],
-    top: ys[0],
-    right: xs[xs.size - 1],
-    bottom: ys[ys.size - 1],
-  }
+fn area_around(name: Str, corners: [(Int, Int)]) -> Area {
+  (xs, ys) = (corners.map(corner => corner.0).sorted(), corners.map(corner => corner.1).sorted())
+  Area { name, left: xs[0], top: ys[0], right: xs[xs.size - 1], bottom: ys[ys.size - 1] }
 }
+
+fn area_of_polygon(it: Mark) -> Area { area_around("a polygon", it.corners()) }
 
 fn text_areas(markup: Str) -> List<Area> { marks(markup, "text").map(text => area_of_text(text)) }
 
@@ -136,19 +131,59 @@ fn straddlers(markup: Str) -> List<Text> {
     .map(it => it.name)
 }
 
-// This leaves out the scrap's tilt, which moves a corner by less than three units.
+// Returns where a scrap's paper lies on the page, once it's tilted.
 fn place_of(scrap: Str) -> Area {
-  some([x, y, _]) = read(scrap.lines()[0], ` transform="translate(* *) rotate(*)">`)
+  words = read(scrap.lines()[0], ` transform="translate(* *) rotate(* * *)">`)
     else panic("a scrap has no place")
-  (left, top) = (x.to_int() else panic("not a number"), y.to_int() else panic("not a number"))
-  paper = area_of_polygon(marks(scrap, "polygon")[0])
-  Area {
-    name: "a scrap",
-    left: left + paper.left,
-    top: top + paper.top,
-    right: left + paper.right,
-    bottom: top + paper.bottom,
+  [left, top, tilt, pivot_x, pivot_y] =
+    words.filter_map(word => word.to_float()) else panic("not a number")
+  (sin, cos) = (tilt.to_radians().sin(), tilt.to_radians().cos())
+  corners = marks(scrap, "polygon")[0].corners().map(((x, y)) => {
+    (across, down) = (F64(x) - pivot_x, F64(y) - pivot_y)
+    (
+      nearest(left + pivot_x + across * cos - down * sin),
+      nearest(top + pivot_y + across * sin + down * cos),
+    )
+  })
+
+  area_around("a scrap", corners)
+}
+
+fn nearest(number: F64) -> Int {
+  number.round().to_int() else panic("{number} is off any page")
+}
+
+// Returns the words on a scrap that its torn edge runs through. They tilt together.
+fn torn_words(scrap: Str) -> List<Text> {
+  corners = marks(scrap, "polygon")[0].corners()
+  edges = List.filled_by(corners.size, at => {
+    area_around("an edge", [corners[at], corners[(at + 1) % corners.size]])
+  })
+
+  text_areas(scrap).filter(it => edges.any(edge => it.meets(edge))).map(it => "{it.name} is torn")
+}
+
+// Returns the words that a filled shape is painted over, since it comes later in the file.
+fn hidden_words(markup: Str) -> List<Text> {
+  var written = List<Area>(), found = List<Text>()
+  for line in markup.lines() {
+    written += text_areas(line)
+    if line.contains(`fill="none"`) { continue }
+    for shape in shapes_in(line) {
+      found += written.filter(it => it.meets(shape)).map(it => "{shape.name} hides {it.name}")
+    }
   }
+
+  found
+}
+
+fn shapes_in(markup: Str) -> List<Area> {
+  circles = marks(markup, "circle").map(it => {
+    (x, y, radius) = (it.number("cx"), it.number("cy"), it.number("r"))
+    area_around("a circle", [(x - radius, y - radius), (x + radius, y + radius)])
+  })
+
+  boxes(markup) + marks(markup, "polygon").map(it => area_of_polygon(it)) + circles
 }
 
 fn faults_in_sheet(page: Str) -> List<Text> {
@@ -157,18 +192,21 @@ fn faults_in_sheet(page: Str) -> List<Text> {
   crowding(text_areas(frame) + places, printable)
     + crowding(boxes(frame) + places, printable)
     + straddlers(frame)
-    + scraps.flat_map(
-      scrap => crowding(text_areas(scrap), area_of_polygon(marks(scrap, "polygon")[0]))
-    )
+    + hidden_words(frame)
+    + scraps.flat_map(scrap => faults_in_scrap(scrap))
+}
+
+fn faults_in_scrap(scrap: Str) -> List<Text> {
+  paper = area_of_polygon(marks(scrap, "polygon")[0])
+  crowding(text_areas(scrap), paper) + torn_words(scrap) + hidden_words(scrap)
 }
 
 fn faults_in_key(page: Str) -> List<Text> {
-  shapes = groups(page, "subject")
-    .flat_map(row => boxes(row) + marks(row, "polygon").map(it => area_of_polygon(it)))
-  crowding(text_areas(page) + shapes, printable) + straddlers(ungrouped(page))
+  shapes = groups(page, "subject").flat_map(row => shapes_in(row))
+  crowding(text_areas(page) + shapes, printable) + straddlers(ungrouped(page)) + hidden_words(page)
 }
 
-test "no words run into each other, or off their scrap, their box or the page" {
+test "no words are hidden, or run into each other or off their scrap, their box or the page" {
   (grade, first) = (each(Grade.all), each(0..5) * 100)
   for seed in first..first + 100 {
     made = compose(seed, grade)

@@ -12,8 +12,8 @@ test "wrapping keeps every word, and only a lone word overflows" {
   expect lines.all(it => pen.width(it) <= width or not it.contains(" "))
 }
 
-test "a page is an SVG file" {
+test "a page is an SVG file, the size of A4" {
   file = page("A title", [circle(1, 2, 3, ink)])
   expect file.starts_with(`<svg xmlns="http://www.w3.org/2000/svg"`) and file.ends_with("</svg>\n")
-  expect file.contains(`viewBox="0 0 794 1123"`)
+  expect file.contains(` width="210mm" height="297mm" viewBox="0 0 794 1123"`)
 }
