@@ -18,7 +18,8 @@ const tens: List<Text> = [
 ]
 
 fn in_words(number: Int) -> Text {
-  if not (0 <= number < 100) { return "{number}" }
+  require 0 <= number < 100
+
   if number < 20 { return below_twenty[number] }
   ten = tens[number / 10 - 2]
   if number % 10 == 0 { ten } else { "{ten}-{below_twenty[number % 10]}" }
