@@ -54,7 +54,8 @@ from any other, so the clash isn't the fault of that year.
 
 It's also **proved** that a chain's lines quote only that chain's statements, that a puzzle is
 checked against the years and rules of its own chronicle's kingdom, and that there's one scrap for each
-checked statement, worded from it.
+checked statement, worded from it. Making a puzzle is **proved** never to call the random library's
+`between`, `chance` or `choice`, whose results may change with a release of Stet.
 
 ### Only tested
 The proofs stop at statements and years. They don't cover the English or the drawing, and they take
@@ -77,7 +78,7 @@ The proofs stop at statements and years. They don't cover the English or the dra
   in the rulers' time.
 - That a false scrap is worded as true ones are, that no form of scrap is false more often than it's
   true, and that a scrap's letter and source are no clue. The tests count them over thousands of
-  sheets and kingdoms.
-- That no words run into each other or off their scrap, box or page, in Times New Roman or a font of
-  the same widths (src/legibility.tests). That leaves out the slight tilt of a scrap.
-- The command line, and saving.
+  sheets and kingdoms. They look at one scrap at a time, and two together can be a clue (NOTES.md).
+- That no words are painted over, or run into each other or off their scrap, box or page, in Times
+  New Roman or a font of the same widths (src/legibility.tests).
+- The command line, saving, and the exit code when output is lost.
