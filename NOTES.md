@@ -13,6 +13,9 @@
   It's left so. Letting it be false would change seeds too.
 - **Is A4 the only paper?** The spec doesn't say. On US Letter, Chromium prints a page on two
   sheets. The alternative is to have it shrink to fit, which changes no puzzle.
+- **Must the pages work on a machine with no font like Times?** They're laid out for it. In a wider
+  one, such as DejaVu Serif, some words slide under the next scrap or off the page. The alternatives
+  are to embed a font, or to give each line a fixed width, which would squeeze or stretch its letters.
 
 ## Rules that must always hold
 1. The scraps on a sheet can't all be true.

@@ -6,7 +6,8 @@ scraps can't all be true, and only one of them can be the mistake.
 
 The **sheet** has the scraps, and blanks for the answer and the years. The **key** names the
 mistake, draws the corrected timeline, and follows two chains of dates that clash and have only the
-false scrap in common. Each is an A4 page in SVG, which a browser can open and print.
+false scrap in common. Each is an A4 page in SVG, which a browser can open and print. It needs
+Times New Roman, Times or Liberation Serif, since words may not fit in another font.
 
 ## Running it
 
