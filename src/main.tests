@@ -42,6 +42,10 @@ test "a saved pair matches, and its mistake doesn't give itself away" with scena
     ("medium", 60, "Nineteen years after King Rollo was crowned, King Edmer died."),
     ("easy", 116, "King Osmund died five years before the granaries burned."),
     ("easy", 231, "The earth shook eight years before Queen Fenna was crowned."),
+    ("medium", 11, "During the reign of King Osmund, the bakers rebelled."),
+    ("medium", 46, "Marby Bridge was finished during the reign of King Wystan."),
+    ("hard", 53, "The whale was stranded during the reign of King Merrick."),
+    ("hard", 277, "During the reign of King Rollo, the granaries burned."),
   )
   with_tool(() => {
     (name, choice) = ("{grade}-{seed}", "--seed {seed} --grade {grade}")
