@@ -37,6 +37,26 @@ pub spec fn holds(fact: Fact, years: [Int]) -> Bool {
   }
 }
 
+// Whether the statement says how one of these dates lies to the other.
+spec fn compares(fact: Fact, x: Date, y: Date) -> Bool {
+  match fact {
+    :dated(date, _) => is_same_pair(epoch, date, x, y)
+    :exactly(a, b, _) | :at_least(a, b, _) | :soon_after(a, b, _) | :before(a, b) =>
+      is_same_pair(a, b, x, y)
+    :during(date, first, last) => is_same_pair(date, first, x, y) or is_same_pair(date, last, x, y)
+  }
+}
+
+spec fn is_same_pair(a: Date, b: Date, x: Date, y: Date) -> Bool {
+  (a == x and b == y) or (a == y and b == x)
+}
+
+pub spec fn compare_same_dates(a: Fact, b: Fact) -> Bool {
+  any x: Date {
+    any y: Date { compares(a, x, y) and compares(b, x, y) }
+  }
+}
+
 pub spec fn obeys(bound: Bound, years: [Int]) -> Bool {
   distance(years, bound.from, bound.to) >= bound.least
 }

@@ -216,6 +216,36 @@ test "by itself, the false scrap fits all that the pupil has learned about kingd
   }
 }
 
+// Returns the letters of each two scraps that compare the same two dates.
+fn Reading.rivals(self) -> List<(Text, Text)> {
+  var found = List<(Text, Text)>()
+  for a, ours in @scraps {
+    for b, theirs in @scraps {
+      if a >= b { continue }
+      is_rival = ours.any(x => {
+        theirs.any(y => @is_same_date(x.earlier, y.earlier) and @is_same_date(x.later, y.later))
+      })
+
+      if is_rival { found.push((a, b)) }
+    }
+  }
+
+  found
+}
+
+test "two scraps on an easy sheet compare the same two dates, and none do on a harder one" {
+  (grade, first) = (each(Grade.all), each(0..5) * 100)
+  for seed in first..first + 100 {
+    made = compose(seed, grade)
+    rivals = read_sheet(sheet.draw(made.realm, made.scraps, made.reference())).rivals()
+    if grade == :easy {
+      expect rivals.size == 1
+    } else {
+      expect rivals.map(((a, b)) => "{made.reference()}: {a} and {b}") == []
+    }
+  }
+}
+
 const events: Map<Text, Text> = Map.of_pairs([
   ("the flood", "the great flood came"),
   ("the comet", "the comet was seen"),

@@ -1,7 +1,7 @@
 // A puzzle that's known to be fair. `certify` is the only way to make one, so the search that
 // proposes puzzles needs no proof of its own.
 import ./chains { Chain }
-import ./facts { Date, Fact, distance, epoch, find_timeline, holds }
+import ./facts { Date, Fact, compare_same_dates, distance, epoch, find_timeline, holds }
 
 pub type Grade = easy | medium | hard
 
@@ -62,6 +62,11 @@ pub type Puzzle { pub readonly draft: Draft }
 
   // Read by itself, the culprit could have been true of another kingdom.
   claim @draft.facts.get(@draft.culprit) is some(mistake) and can_hold(mistake, @draft.norms)
+
+  // Above the easiest grade, no two scraps compare the same two dates.
+  claim @draft.grade == :easy or every at, a in @draft.facts {
+    every b in @draft.facts[..at] { not compare_same_dates(a, b) }
+  }
 
   // Nobody who blames another scrap is right too.
   claim every other in 0..@draft.facts.size {
