@@ -1,13 +1,6 @@
 # Notes
 
 ## Open questions about the spec
-- **May some seeds change, to remove a giveaway?** Rules 6 and 7 disagree here, and rule 7 is kept.
-  Above the easy grade, true scraps never compare the same two dates, but a wrong ruler can. So if a
-  scrap puts something during a reign, and another gives its distance from that reign's start or
-  end, the first is always the mistake. That's 1 medium sheet in 30, and 1 hard sheet in 87. In
-  medium no. 11, B puts the revolt in King Osmund's reign, and H dates it from his crowning. The
-  puzzles are still sound. The alternative is to refuse such a draft at the end of `try_draft`, which
-  would give just those seeds new puzzles, and leave their old sheets without keys.
 - **Does it matter that "in the same year" is never false?** On 1 easy sheet in 96, such as no. 325,
   it's one of the two scraps that clash outright, so a pupil who knows this can blame the other.
   It's left so. Letting it be false would change seeds too.
@@ -26,14 +19,17 @@
 5. A scrap's words mean, in whole years, just what the program reasoned with.
 6. The sheet doesn't give the answer away, and everything on it can be read. Read by itself, with
    the order of the rulers, the false scrap is one that could have been true on another sheet. How
-   early or late a calendar year is doesn't count. The first open question is a known exception.
+   early or late a calendar year is doesn't count.
 7. The same seed and grade give the same puzzle in every later version, so a key always matches a
    sheet that was printed earlier. That covers the kingdom, the scraps' letters and sentences, the
-   answer and the years. Sources, remarks, layout and the key's choice of chains may change.
+   answer and the years. Sources, remarks, layout and the key's choice of chains may change. The
+   owner will make no more exceptions.
 8. A pupil may trust the order of the rulers and the sheet's rules for counting, which are never the
    mistake. The answer is the same with or without assuming that things end after they begin.
 9. There are three grades.
 10. The true scraps give every year that the sheet has a blank for.
+11. Above the easiest grade, no two scraps compare the same two dates. "During" compares its date
+    with both ends of the span, and a ruler's death and the next crowning are one date.
 
 ## Other rules that a user would notice
 - "During" includes the first year and the last. "Before" and "after" never mean in the same year.

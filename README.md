@@ -41,6 +41,8 @@ The check (src/puzzle.stet) is **proved** to pass only a puzzle in which, in who
 - The key has two chains. No timeline fits all the statements of either, and the false statement is
   the only one that's in both.
 - Above the easy grade, any two statements can be true together, and at the hard grade any three.
+- Above the easy grade, no two statements compare the same two dates. "During" compares its date
+  with both ends of the span.
 - The false statement, by itself, fits some timeline that keeps the kingdom's norms, which are the
   limits that every kingdom keeps.
 
@@ -60,7 +62,7 @@ checked statement, worded from it. Making a puzzle is **proved** never to call t
 
 ### Only tested
 The proofs stop at statements and years. They don't cover the English or the drawing, and they take
-`holds` in src/facts.stet as the meaning of a statement.
+`holds` and `compares` in src/facts.stet as the meaning of a statement.
 
 - That the search always ends, with a puzzle and reasoning that pass their checks.
 - That a sentence means what its statement does. A simulated pupil (src/pupil.tests) reads every
@@ -74,7 +76,7 @@ The proofs stop at statements and years. They don't cover the English or the dra
   2,600 seeds of each grade (src/pinned.tests).
 - That an easy puzzle has two scraps that clash outright, and that each grade has the numbers of
   scraps and years in the table above.
-- That each ruler is crowned in the year that the last one died.
+- That each ruler is crowned in the year that the last one died, and that the two count as one date.
 - That the norms say how long a reign, a voyage and a building can last, and that everything happens
   in the rulers' time.
 - That a false scrap is worded as true ones are, that no form of scrap is false more often than it's

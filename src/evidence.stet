@@ -109,13 +109,6 @@ fn slipped_gap(kingdom: Kingdom, earlier: Date, later: Date, slip: Int) -> Int? 
   if is_possible and 0 < gap <= widest_gap { gap } else { none }
 }
 
-// Whether two statements compare the same two dates.
-pub fn overlap(a: Fact, b: Fact) -> Bool {
-  a.bounds().any(
-    x => b.bounds().any(y => (x.from, x.to) == (y.from, y.to) or (x.from, x.to) == (y.to, y.from))
-  )
-}
-
 fn any_date(edit rng: Rng, kingdom: Kingdom) -> Date {
   between(edit rng, epoch + 1, kingdom.years.size - 1)
 }

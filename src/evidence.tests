@@ -126,8 +126,3 @@ test "a false gap puts nothing outside the rulers' time" {
 test "a false gap leaves time for a voyage to begin after the first crowning" {
   expect false_gaps(:exactly(1, 5, 8)).min() is some(2..=30)
 }
-
-expect overlap(:exactly(1, 2, 5), :before(2, 1))
-expect overlap(:exactly(1, 4, 5), :during(4, 1, 2))
-expect not overlap(:exactly(1, 2, 5), :during(4, 1, 2))
-expect not overlap(:dated(1, 400), :dated(2, 400))

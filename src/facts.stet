@@ -127,3 +127,12 @@ pub fn find_timeline(facts: [Fact], date_count: Size) -> List<Int>? {
 
   if facts.all(fact => fact.is_true(years)) { years } else { none }
 }
+
+// Whether two statements compare the same two dates.
+pub fn overlap(a: Fact, b: Fact) -> Bool {
+  claim result == compare_same_dates(a, b)
+
+  a.bounds().any(
+    x => b.bounds().any(y => (x.from, x.to) == (y.from, y.to) or (x.from, x.to) == (y.to, y.from))
+  )
+}

@@ -50,3 +50,8 @@ test "a timeline is found whenever trying every year finds one" (
 
   expect (find_timeline(facts, 4) is not none) == is_possible
 }
+
+expect overlap(:exactly(1, 2, 5), :before(2, 1))
+expect overlap(:exactly(1, 4, 5), :during(4, 1, 2))
+expect not overlap(:exactly(1, 2, 5), :during(4, 1, 2))
+expect not overlap(:dated(1, 400), :dated(2, 400))

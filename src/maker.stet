@@ -2,8 +2,8 @@
 import random { Rng }
 import ./chains { Chain, find_clashes, suspects }
 import ./dice { chance, pick }
-import ./evidence { exact_fact, falsify, loose_fact, overlap }
-import ./facts { Fact, find_timeline }
+import ./evidence { exact_fact, falsify, loose_fact }
+import ./facts { Fact, find_timeline, overlap }
 import ./kingdom { Cast, Kingdom }
 import ./puzzle { Draft, Grade, Puzzle }
 
@@ -49,7 +49,13 @@ pub fn make(edit rng: Rng, grade: Grade) -> (Kingdom, Puzzle) {
   loop {
     realm = kingdom.invent(edit rng, recipe.cast)
     draft = try_draft(edit rng, realm, grade, recipe) else continue
-    fair = puzzle.certify(draft) catch flaw { panic("made an unfair puzzle: {flaw}") }
+    fair = puzzle.certify(draft) catch flaw {
+      // The search leaves this flaw until a draft is finished. Giving up any sooner would skip
+      // draws, and so change the puzzles of seeds whose drafts were going to fail anyway.
+      if flaw == :telling_pair { continue }
+      panic("made an unfair puzzle: {flaw}")
+    }
+
     return (realm, fair)
   }
 }

@@ -154,6 +154,6 @@ test fingerprint_of_rest {
 
 test fingerprint {
   excepted(:easy), :easy     => "22546b5176bdddf9"
-  excepted(:medium), :medium => "94e5a82cbbf06813"
-  excepted(:hard), :hard     => "db48f6f2eab06f4f"
+  excepted(:medium), :medium => "c07a33939db03a0d"
+  excepted(:hard), :hard     => "5de80412fa990f26"
 }

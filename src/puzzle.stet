@@ -1,7 +1,7 @@
 // A puzzle that's known to be fair. `certify` is the only way to make one, so the search that
 // proposes puzzles needs no proof of its own.
 import ./chains { Chain }
-import ./facts { Date, Fact, compare_same_dates, distance, epoch, find_timeline, holds }
+import ./facts { Date, Fact, compare_same_dates, distance, epoch, find_timeline, holds, overlap }
 
 pub type Grade = easy | medium | hard
 
@@ -115,6 +115,7 @@ pub type Flaw =
   | three_clash
   | giveaway
   | open_year
+  | telling_pair
 
 pub fn certify(draft: Draft) -> Puzzle {
   claim if succeeds { result.draft == draft }
@@ -137,7 +138,26 @@ pub fn certify(draft: Draft) -> Puzzle {
 
   if not keeps_norms(mistake, draft.norms, draft.truth.size) { fail Flaw.giveaway }
   if not gives_every_year(draft) { fail Flaw.open_year }
+  if has_telling_pair(draft) { fail Flaw.telling_pair }
   Puzzle { draft }
+}
+
+fn has_telling_pair(draft: Draft) -> Bool {
+  claim result or draft.grade == :easy or every at, a in draft.facts {
+    every b in draft.facts[..at] { not compare_same_dates(a, b) }
+  }
+
+  for at, a in draft.facts {
+    if draft.facts[..at].any(b => is_telling(a, b, draft.grade)) { return true }
+  }
+
+  false
+}
+
+// Whether a pupil could tell which of two scraps is false without doing any sums.
+fn is_telling(a: Fact, b: Fact, grade: Grade) -> Bool {
+  // True scraps never compare the same two dates, but a wrong ruler can.
+  grade != :easy and overlap(a, b)
 }
 
 fn keeps_norms(fact: Fact, norms: [Fact], date_count: Size) -> Bool {

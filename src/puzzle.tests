@@ -97,6 +97,20 @@ test "only the easiest grade may have two scraps that clash" {
   expect certify(draft_of(each(:medium, :hard), direct)) fails :pair_clashes
 }
 
+test "only the easiest grade may have two scraps that compare the same two dates" {
+  rival = each(
+    Fact.before(1, 2),
+    Fact.dated(4, 405),
+    Fact.at_least(2, 3, 5),
+    Fact.soon_after(1, 5, 20),
+    Fact.during(4, 1, 2),
+    Fact.during(5, 2, 3),
+  )
+  draft = Draft { ..draft_of(:easy, fair), facts: fair + [rival] }
+  expect certify(draft) succeeds
+  expect certify(Draft { ..draft, grade: :medium }) fails :telling_pair
+}
+
 test "two scraps count as a clash even if it takes a ground rule to see it" {
   // With date 3 after date 1, date 2 can't be both 25 years before date 1 and 10 before date 3.
   expect certify(draft_of(:medium, [:exactly(2, 1, 25)] + fair[1..])) fails :pair_clashes
