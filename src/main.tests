@@ -46,6 +46,8 @@ test "a saved pair matches, and its mistake doesn't give itself away" with scena
     ("medium", 46, "Marby Bridge was finished during the reign of King Wystan."),
     ("hard", 53, "The whale was stranded during the reign of King Merrick."),
     ("hard", 277, "During the reign of King Rollo, the granaries burned."),
+    ("easy", 325, "In the same year that King Kenric died, the great flood came."),
+    ("easy", 461, "In the same year that King Tancred died, Brammere Tower was finished."),
   )
   with_tool(() => {
     (name, choice) = ("{grade}-{seed}", "--seed {seed} --grade {grade}")
