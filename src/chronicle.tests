@@ -1,3 +1,5 @@
+import ./facts { overlap }
+
 test "a seed and a grade always give the same chronicle" (seed: Seed, grade: Grade) {
   expect compose(seed, grade) == compose(seed, grade)
 }
@@ -43,4 +45,33 @@ test "no letter, source or lack of an aside is the mistake twice or half as ofte
     (expected, found) = (count / scrap_count, false_ones.get(look) else 0)
     expect found <= 2 * expected + 5 and expected <= 2 * found + 5
   }
+}
+
+fn words_of(scrap: Scrap) -> Set<Text> {
+  Set.of(scrap.sentence.lower_ascii().words().map(word => Text(word.trim_chars(punctuation))))
+}
+
+const punctuation = ascii_set(",.")
+
+test "where two easy scraps compare the same two dates, no word tells which is false" {
+  var in_true = Map<Text, Int>(), in_false = Map<Text, Int>()
+  for seed in 0..4000 {
+    made = compose(seed, :easy)
+    draft = made.puzzle.draft
+    for at, fact in draft.facts {
+      if at == draft.culprit or not overlap(fact, draft.facts[draft.culprit]) { continue }
+      (right, wrong) = (words_of(made.scraps[at]), words_of(made.scraps[draft.culprit]))
+      for word in right.difference(wrong) { in_true.increment(word) }
+      for word in wrong.difference(right) { in_false.increment(word) }
+    }
+  }
+
+  // Calendar years don't count, and the extra five allow for a word that's too rare to judge.
+  expect in_true.size > 100
+  clues = Set.of(in_true.keys() + in_false.keys()).keys().filter(word => {
+    (truths, mistakes) = (in_true.get(word) else 0, in_false.get(word) else 0)
+    word.to_int() is none and max(truths, mistakes) > 2 * min(truths, mistakes) + 5
+  })
+
+  expect clues == []
 }

@@ -68,6 +68,13 @@ pub type Puzzle { pub readonly draft: Draft }
     every b in @draft.facts[..at] { not compare_same_dates(a, b) }
   }
 
+  // Where two do, neither says "in the same year", which a mistake never says.
+  claim every at, a in @draft.facts {
+    every b in @draft.facts[..at] {
+      not compare_same_dates(a, b) or (a is not :exactly(_, _, 0) and b is not :exactly(_, _, 0))
+    }
+  }
+
   // Nobody who blames another scrap is right too.
   claim every other in 0..@draft.facts.size {
     other == @draft.culprit or every years: List<Int> { not rest_hold(@draft.facts, other, years) }
