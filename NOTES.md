@@ -1,9 +1,6 @@
 # Notes
 
 ## Open questions about the spec
-- **Does it matter that "in the same year" is never false?** On 1 easy sheet in 96, such as no. 325,
-  it's one of the two scraps that clash outright, so a pupil who knows this can blame the other.
-  It's left so. Letting it be false would change seeds too.
 - **Is A4 the only paper?** The spec doesn't say. On US Letter, Chromium prints a page on two
   sheets. The alternative is to have it shrink to fit, which changes no puzzle.
 - **Must the pages work on a machine with no font like Times?** They're laid out for it. In a wider
@@ -30,6 +27,8 @@
 10. The true scraps give every year that the sheet has a blank for.
 11. Above the easiest grade, no two scraps compare the same two dates. "During" compares its date
     with both ends of the span, and a ruler's death and the next crowning are one date.
+12. Where two scraps on an easy sheet compare the same two dates, their wording doesn't tell which
+    is false. So neither says "in the same year".
 
 ## Other rules that a user would notice
 - "During" includes the first year and the last. "Before" and "after" never mean in the same year.
@@ -38,7 +37,8 @@
 - An easy puzzle has a voyage or a building. The others have both.
 - The mistake is a wrong number, the wrong ruler, or two things in the wrong order. In an easy
   puzzle, it's always a wrong number.
-- Each form of scrap is true at least as often as it's false, over many sheets.
+- Each form of scrap is true at least as often as it's false, over many sheets. "In the same year"
+  can appear at every grade, and is never false.
 - Every scrap, true or false, fits a kingdom where a reign lasts 12 to 27 years, a voyage 2 to 9 and
   a building 6 to 20, and where nothing happens outside the rulers' time.
 - "At least" and "at most" give a multiple of five years, and "at most" never less than ten.

@@ -42,7 +42,7 @@ The check (src/puzzle.stet) is **proved** to pass only a puzzle in which, in who
   the only one that's in both.
 - Above the easy grade, any two statements can be true together, and at the hard grade any three.
 - Above the easy grade, no two statements compare the same two dates. "During" compares its date
-  with both ends of the span.
+  with both ends of the span. Where two easy statements do, neither puts them in the same year.
 - The false statement, by itself, fits some timeline that keeps the kingdom's norms, which are the
   limits that every kingdom keeps.
 
@@ -81,7 +81,9 @@ The proofs stop at statements and years. They don't cover the English or the dra
   in the rulers' time.
 - That a false scrap is worded as true ones are, that no form of scrap is false more often than it's
   true, and that a scrap's letter and source are no clue. The tests count them over thousands of
-  sheets and kingdoms. They look at one scrap at a time, and two together can be a clue (NOTES.md).
+  sheets and kingdoms.
+- That where two easy scraps compare the same two dates, no word is much more often in the true one
+  or in the false one. Calendar years aren't counted.
 - That no words are painted over, or run into each other or off their scrap, box or page, in Times
   New Roman or a font of the same widths (src/legibility.tests).
 - The command line, saving, and the exit code when output is lost.

@@ -153,7 +153,7 @@ test fingerprint_of_rest {
 }
 
 test fingerprint {
-  excepted(:easy), :easy     => "22546b5176bdddf9"
+  excepted(:easy), :easy     => "419a9f1146c70432"
   excepted(:medium), :medium => "c07a33939db03a0d"
   excepted(:hard), :hard     => "5de80412fa990f26"
 }

@@ -150,8 +150,11 @@ pub fn certify(draft: Draft) -> Puzzle {
 }
 
 fn has_telling_pair(draft: Draft) -> Bool {
-  claim result or draft.grade == :easy or every at, a in draft.facts {
-    every b in draft.facts[..at] { not compare_same_dates(a, b) }
+  claim result or every at, a in draft.facts {
+    every b in draft.facts[..at] {
+      not compare_same_dates(a, b)
+        or (draft.grade == :easy and a is not :exactly(_, _, 0) and b is not :exactly(_, _, 0))
+    }
   }
 
   for at, a in draft.facts {
@@ -163,8 +166,9 @@ fn has_telling_pair(draft: Draft) -> Bool {
 
 // Whether a pupil could tell which of two scraps is false without doing any sums.
 fn is_telling(a: Fact, b: Fact, grade: Grade) -> Bool {
-  // True scraps never compare the same two dates, but a wrong ruler can.
-  grade != :easy and overlap(a, b)
+  // Above the easy grade, only a wrong ruler makes two scraps overlap. An easy puzzle always has
+  // two that do, and "in the same year" is never the false one.
+  overlap(a, b) and (grade != :easy or a is :exactly(_, _, 0) or b is :exactly(_, _, 0))
 }
 
 fn keeps_norms(fact: Fact, norms: [Fact], date_count: Size) -> Bool {

@@ -111,6 +111,16 @@ test "only the easiest grade may have two scraps that compare the same two dates
   expect certify(Draft { ..draft, grade: :medium }) fails :telling_pair
 }
 
+test "a scrap may say that two dates are in the same year, unless another compares them too" {
+  draft = Draft { ..draft_of(each(Grade.all), fair), truth: truth + [420] }
+  same_year = Fact.exactly(3, 6, 0)
+  expect certify(Draft { ..draft, facts: fair + [same_year] }) succeeds
+
+  rival = each(Fact.during(6, 2, 3), Fact.exactly(6, 3, 0))
+  expect certify(Draft { ..draft, facts: fair + [same_year, rival] }) fails :telling_pair
+  expect certify(Draft { ..draft, facts: fair + [rival, same_year] }) fails :telling_pair
+}
+
 test "two scraps count as a clash even if it takes a ground rule to see it" {
   // With date 3 after date 1, date 2 can't be both 25 years before date 1 and 10 before date 3.
   expect certify(draft_of(:medium, [:exactly(2, 1, 25)] + fair[1..])) fails :pair_clashes
