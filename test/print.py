@@ -9,12 +9,14 @@ import shutil
 import signal
 import subprocess
 import sys
+import zlib
 
 PAPERS = {"A4": (210, 297), "Letter": (215.9, 279.4)}  # In millimeters.
+SEEDS = {"easy": [0, 325, 461], "medium": [0, 11, 46], "hard": [7, 53, 277, 2**63 - 1]}
 
 
 class Browser:
-    """One tab of Chromium, driven by its DevTools protocol, since only that can choose the paper."""
+    """One tab of Chromium, driven by its DevTools protocol, which alone can choose the paper."""
 
     def __enter__(self):
         flags = ["--headless", "--remote-debugging-pipe", "--user-data-dir=profile"]
@@ -67,10 +69,47 @@ class Browser:
         return base64.b64decode(reply["data"])
 
 
-def faults_in_print(pdf):
+def placement(pdf):
+    """Returns the area that's printed, and the page's own, as (left, top, width, height) in mm."""
+    content = zlib.decompress(re.search(rb"stream\n(.*?)\nendstream", pdf, re.S)[1]).decode()
+
+    # Chromium sets its unit, clips to the margins, and scales the page's white background.
+    pattern = r"(\S+) .* cm\nq\n(.*) re\nW\* n\nq\n(.*) cm\n(?:.*\n){2}0 0 794 1123 re\n"
+    found = re.match(pattern, content)
+    assert found, f"can't read a PDF that begins {content[:300]}"
+    unit = float(found[1]) * 25.4 / 72
+    printed, matrix = ([float(it) * unit for it in found[at].split()] for at in [2, 3])
+    return printed, (matrix[4], matrix[5], matrix[0] * 794, matrix[3] * 1123)
+
+
+def faults_in_print(pdf, paper):
     pieces = len(re.findall(rb"/Type /Page\b", pdf))
     if pieces != 1:
         yield f"takes {pieces} pieces of paper"
+
+    # Half a millimeter allows for rounding. A page has nothing that near its edge.
+    printed, page = placement(pdf)
+    for axis in [0, 1]:
+        start, end = printed[axis], printed[axis] + printed[axis + 2]
+        if page[axis] < start - 0.5 or page[axis] + page[axis + 2] > end + 0.5:
+            yield "is cut off"
+
+    width, height = page[2:]
+    if abs(width - height * 210 / 297) > 0.5:
+        yield "is stretched"
+
+    # A page fills A4 from side to side, and Letter from top to bottom.
+    if paper == "A4" and [round(it) for it in page] != [10, 10, 191, 270]:
+        yield f"has moved to {page}"
+    if paper == "Letter" and height < 259:
+        yield f"is only {height:.0f} mm high"
+
+
+def faults_on_screen(browser):
+    box = browser.evaluate("document.documentElement.getBoundingClientRect().toJSON()")
+    size = tuple(round(box[side] * 25.4 / 96) for side in ["width", "height"])
+    if size != PAPERS["A4"]:
+        yield f"is {size} mm"
 
 
 def save(grade, seed):
@@ -85,11 +124,14 @@ if not shutil.which("chromium"):
     sys.exit()
 
 signal.alarm(300)
+pages = [page for grade in SEEDS for seed in SEEDS[grade] for page in save(grade, seed)]
 faults = []
 with Browser() as browser:
-    for page in save("hard", 7):
+    for page in pages:
         browser.open(page)
+        faults += [f"{page.name} on the screen {it}" for it in faults_on_screen(browser)]
         for paper in PAPERS:
-            faults += [f"{page.name} on {paper} {it}" for it in faults_in_print(browser.pdf(paper))]
+            found = faults_in_print(browser.pdf(paper), paper)
+            faults += [f"{page.name} on {paper} {it}" for it in found]
 
 sys.exit("\n".join(faults) or None)
