@@ -1,11 +1,7 @@
 # Notes
 
 ## Open questions about the spec
-- **Is A4 the only paper?** The spec doesn't say. On US Letter, Chromium prints a page on two
-  sheets. The alternative is to have it shrink to fit, which changes no puzzle.
-- **Must the pages work on a machine with no font like Times?** They're laid out for it. In a wider
-  one, such as DejaVu Serif, some words slide under the next scrap or off the page. The alternatives
-  are to embed a font, or to give each line a fixed width, which would squeeze or stretch its letters.
+None.
 
 ## Rules that must always hold
 1. The scraps on a sheet can't all be true.
@@ -42,6 +38,7 @@
 - Every scrap, true or false, fits a kingdom where a reign lasts 12 to 27 years, a voyage 2 to 9 and
   a building 6 to 20, and where nothing happens outside the rulers' time.
 - "At least" and "at most" give a multiple of five years, and "at most" never less than ten.
+- A page shrinks evenly to fit US Letter. On the screen it's the size of A4, whatever the window's.
 - A scrap's source and its remark in italics are only for color, and are no clue.
 - The same seed gives unrelated puzzles at different grades.
 - A seed is a whole number from 0 to 2^63 - 1. A random one is below a million.

@@ -6,7 +6,8 @@ scraps can't all be true, and only one of them can be the mistake.
 
 The **sheet** has the scraps, and blanks for the answer and the years. The **key** names the
 mistake, draws the corrected timeline, and follows two chains of dates that clash and have only the
-false scrap in common. Each is an A4 page in SVG, which a browser can open and print. It needs
+false scrap in common. Each is a page in SVG, which a browser can open. With the browser's default
+margins and scale, it prints on one piece of A4 or US Letter, a little smaller on Letter. It needs
 Times New Roman, Times or Liberation Serif, since words may not fit in another font.
 
 ## Running it
@@ -86,4 +87,6 @@ The proofs stop at statements and years. They don't cover the English or the dra
   or in the false one. Calendar years aren't counted.
 - That no words are painted over, or run into each other or off their scrap, box or page, in Times
   New Roman or a font of the same widths (src/legibility.tests).
+- That a page prints whole on one piece of A4 or Letter. Only Chromium is tried (test/print.py, which
+  needs Python, and is skipped if there's no Chromium).
 - The command line, saving, and the exit code when output is lost.

@@ -19,11 +19,16 @@ pub type Anchor = start | middle | end
 
 pub data Pen { size: Int, face: Face = :roman, color: Text = ink, anchor: Anchor = :start }
 
+// A browser shrinks a page to the paper's width but not to its height, and US Letter is shorter
+// than A4. Inside an SVG a style is read as markup, so it mustn't have a < or an & in it.
+const fit_to_paper: Html = `<style>@media print { svg { max-height: 100vh } }</style>`
+
 // Returns the whole file.
 pub fn page(title: Str, parts: [Html]) -> Text {
   document: Html = """
     <svg xmlns="http://www.w3.org/2000/svg" width="210mm" height="297mm" viewBox="0 0 {page_width} {page_height}" font-family="'Times New Roman', 'Liberation Serif', Times, serif">
     <title>{title}</title>
+    {fit_to_paper}
     <rect width="{page_width}" height="{page_height}" fill="white"/>
     {Html.join(parts)}</svg>
 

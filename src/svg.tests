@@ -17,3 +17,6 @@ test "a page is an SVG file, the size of A4" {
   expect file.starts_with(`<svg xmlns="http://www.w3.org/2000/svg"`) and file.ends_with("</svg>\n")
   expect file.contains(` width="210mm" height="297mm" viewBox="0 0 794 1123"`)
 }
+
+// This still runs where test/print.py has no Chromium to try it in.
+expect page("A title", []).contains(`<style>@media print { svg { max-height: 100vh } }</style>`)
