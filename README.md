@@ -32,7 +32,8 @@ It exits with 2 for a wrong command line, and with 1 if it can't write.
 ## What's proved, and what's tested
 
 ### Checked on every run, by checks that are proved
-Every puzzle is checked as it's made, and the program would stop rather than print one that failed.
+Every puzzle is checked as it's made, and one that fails is never printed. If the fault is a pair of
+scraps that gives the answer away, the program makes another, and for any other it would stop.
 The check (src/puzzle.stet) is **proved** to pass only a puzzle in which, in whole years:
 
 - No timeline at all makes every statement true.
