@@ -1,7 +1,9 @@
 # Notes
 
 ## Open questions about the spec
-None.
+- **Does a slight lean count under rule 12?** Where two easy scraps give different lengths for one
+  reign, voyage or building, the longer is the mistake 55 times in 100. That settles no sheet, so
+  it's taken not to count. Evening it out would change seeds, which rule 7 forbids.
 
 ## Rules that must always hold
 1. The scraps on a sheet can't all be true.
