@@ -1,9 +1,9 @@
 # Notes
 
 ## Open questions about the spec
-- **Does a slight lean count under rule 12?** Where two easy scraps give different lengths for one
-  reign, voyage or building, the longer is the mistake 55 times in 100. That settles no sheet, so
-  it's taken not to count. Evening it out would change seeds, which rule 7 forbids.
+- **What does a tab at the start of a line in a class list mean?** A name runs to the first tab, but
+  tabs around a name are ignored. It's taken as an indent, unless just a grade follows. That's how a
+  spreadsheet writes a row whose name is missing, so such a line is refused.
 
 ## Rules that must always hold
 1. The scraps on a sheet can't all be true.
@@ -26,7 +26,19 @@
 11. Above the easiest grade, no two scraps compare the same two dates. "During" compares its date
     with both ends of the span, and a ruler's death and the next crowning are one date.
 12. Where two scraps on an easy sheet compare the same two dates, their wording doesn't tell which
-    is false. So neither says "in the same year".
+    is false. So neither says "in the same year". It doesn't count that the longer of two lengths is
+    the mistake slightly more often.
+13. No two pupils in a class get the same puzzle, and no two within two places of each other have
+    the same letter as their answer.
+14. A pupil's sheet, key and answers all belong to the puzzle of their grade and number. Apart from
+    the name, the sheet and the key are just what `sheet` and `key` give.
+15. The same list, seed and grade deal the same puzzles in every later version. The first pupil's
+    number is the seed. Each later one's is 1000 more than the last, or as many thousands more as it
+    takes to keep rule 13's letters apart. After the highest number comes 0.
+16. A class's sheets file gives no answer away, even in its source, and every page of its three files
+    can be read, whatever the names.
+17. A failure never leaves a class's sheets, even an earlier run's, beside answers or keys of the
+    same seed that don't match them.
 
 ## Other rules that a user would notice
 - "During" includes the first year and the last. "Before" and "after" never mean in the same year.
@@ -47,3 +59,11 @@
 - `save` makes its folder if it's missing, and replaces files of the same name. It saves the key
   first, so a failure leaves no new sheet without one. It names the files once both are saved, and
   keeps them even if it can't print that.
+- `class` removes the earlier sheets of its seed, and then saves the answers, the keys and the sheets.
+  So a failure may leave no sheets. It prints once all three are saved, and keeps them even if it
+  can't. Two runs that save in one folder take turns.
+- In a class list, a line that isn't UTF-8 is a bad line. A bad line is named even if there are also
+  too many pupils. The control characters are U+0000 to U+001F and U+007F to U+009F.
+- A name is at the foot of its key, as it is on its sheet. A long one is set smaller, and a very long
+  one narrower too. Accents that are piled so high as to reach other words are cut off.
+- The answers have ten pupils to a page.
