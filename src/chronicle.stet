@@ -136,3 +136,5 @@ fn topic(realm: Kingdom, fact: Fact, style: Style) -> Kind {
 
 // Names the puzzle well enough to make it again, as in "hard puzzle no. 7".
 pub fn Chronicle.reference(self) -> Text { "{@puzzle.draft.grade.name} puzzle no. {@seed}" }
+
+pub fn Chronicle.mistake(self) -> Scrap { @scraps[@puzzle.draft.culprit] }

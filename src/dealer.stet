@@ -1,0 +1,62 @@
+// Deals a puzzle to each pupil in a class. A class has to keep its puzzles in later versions.
+import ./chronicle { Chronicle, Seed }
+import ./puzzle { Grade }
+import ./roster { Pupil }
+
+// A pupil's sheet, key and answers are all drawn from this one chronicle.
+pub data Seat { name: Text, made: Chronicle }
+
+// Numbers go up by this much, so that classes with nearby seeds share no puzzles.
+const stride = 1000
+
+spec fn answer_of(made: Chronicle) -> Text? { made.scraps.get(made.puzzle.draft.culprit)?.letter }
+
+pub fn deal(pupils: [Pupil], seed: Seed) -> List<Seat> {
+  // Each pupil, in the list's order, has the puzzle of their grade and number.
+  claim result.size == pupils.size
+  claim every at, seat in result {
+    seat.name == pupils[at].name
+      and seat.made == chronicle.compose(seat.made.seed, pupils[at].grade)
+  }
+
+  claim if result.first() is some(first) { first.made.seed == seed }
+
+  // Nobody shares a number, or has the same answer as a pupil within two places.
+  claim every at, seat in result {
+    every before in 0..at {
+      result[before].made.seed != seat.made.seed
+        and (at - before > 2 or answer_of(result[before].made) != answer_of(seat.made))
+    }
+  }
+
+  var seats = List<Seat>()
+  for pupil in pupils {
+    start = if seats.last() is some(previous) { number_after(previous.made.seed) } else { seed }
+    seats.push(Seat { name: pupil.name, made: first_to_suit(seats, start, pupil.grade) })
+  }
+
+  seats
+}
+
+fn first_to_suit(earlier: [Seat], start: Seed, grade: Grade) -> Chronicle {
+  var number = start
+  loop {
+    made = chronicle.compose(number, grade)
+    if suits(made, earlier) { return made }
+    number = number_after(number)
+  }
+}
+
+fn suits(made: Chronicle, earlier: [Seat]) -> Bool {
+  // A number could only come round again after 2^60 strides, but this spares the proof that limit.
+  earlier.all(seat => seat.made.seed != made.seed)
+    and earlier.last_items(2).all(seat => seat.made.mistake().letter != made.mistake().letter)
+}
+
+// After the highest number comes 0.
+fn number_after(number: Seed) -> Seed {
+  claim result == (number + 1000) % (Int.max_value() + 1)
+
+  room = Int.max_value() - number
+  if room >= stride { number + stride } else { stride - room - 1 }
+}
