@@ -3,6 +3,7 @@ import markup
 import ./chronicle { Chronicle }
 import ./facts { Date }
 import ./kingdom { Kind, Kingdom, Subject }
+import ./nameplate
 import ./reckoning { Reckoning, Stop }
 import ./sheet
 import ./svg { Pen, center, faded, ink, margin, red, right }
@@ -14,7 +15,13 @@ const body = Pen { size: 14 }
 const timeline_top = 208
 const bottom = 1066
 
-pub fn draw(made: Chronicle) -> Text {
+pub fn draw(made: Chronicle) -> Text { page(made, "").xml() }
+
+pub fn draw_for(name: Str, made: Chronicle) -> Html {
+  page(made, nameplate.draw(margin, 1094, name))
+}
+
+fn page(made: Chronicle, name: Html) -> Html {
   draft = made.puzzle.draft
   reckonings = draft.chains.map(chain => reckoning.follow(chain, draft.facts, draft.truth))
   subject_count = made.realm.subjects.size
@@ -36,6 +43,7 @@ pub fn draw(made: Chronicle) -> Text {
   moral =
     "Only {letter} is in both chains. Take away any other scrap, and one of them still clashes."
   parts.push(svg.text(center, top + 6, moral, Pen { ..heading, size: 15, anchor: :middle }))
+  parts.push(name)
   parts.push(sheet.footer(made.reference()))
   svg.page("Key to {made.reference()}", parts)
 }

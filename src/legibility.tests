@@ -245,3 +245,29 @@ test "words are dark on pale paper, or pale on a dark badge" (seed: Seed, grade:
     }
   }
 }
+
+// Returns all that each name could be painted on, whatever its characters and their font.
+fn name_areas(page: Str) -> List<Area> {
+  marks(page, "text").filter(it => it.attributes.has("clip-path")).map(it => {
+    (x, y) = (it.number("x"), it.number("y"))
+    Area { name: it.words, left: x - 4, top: y - 17, right: x + 460, bottom: y + 6 }
+  })
+}
+
+fn without_names(page: Str) -> Text {
+  page.lines().filter(line => not line.contains("clip-path")).join("\n")
+}
+
+test "a sheet and a key keep a space clear for the pupil's name" {
+  (grade, first) = (each(Grade.all), each(0, Int.max_value() - 99))
+  for seed in first..=first + 99 {
+    made = compose(seed, grade)
+    pupils = sheet.draw_for("Ada", made.realm, made.scraps, made.reference())
+    for page in [ungrouped(pupils.text()), Text(key.draw_for("Ada", made).text())] {
+      [space] = name_areas(page) else panic("a page has one name")
+      rest = without_names(page)
+      expect space.is_inside(printable)
+      expect (text_areas(rest) + boxes(rest)).filter(it => it.meets(space)) == []
+    }
+  }
+}

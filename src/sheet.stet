@@ -4,6 +4,7 @@ import random
 import ./chronicle { Scrap }
 import ./dice { pick }
 import ./kingdom { Kingdom, Subject }
+import ./nameplate
 import ./svg { Pen, center, faded, margin, red, right }
 import ./wording { capitalized }
 
@@ -18,6 +19,14 @@ const blanks_top = 936
 const body = Pen { size: 14 }
 
 pub fn draw(realm: Kingdom, scraps: [Scrap], reference: Str) -> Text {
+  page(realm, scraps, reference, "").xml()
+}
+
+pub fn draw_for(name: Str, realm: Kingdom, scraps: [Scrap], reference: Str) -> Html {
+  page(realm, scraps, reference, nameplate.draw(margin + 42, 1093, name))
+}
+
+fn page(realm: Kingdom, scraps: [Scrap], reference: Str, name: Html) -> Html {
   task = "A historian copied out these {scraps.size} scraps, and made one mistake. They cannot all be true, but take away the right one and the rest agree. Which is it? Look for chains of scraps whose dates clash. The mistake is in every one."
   svg.page("The Historian’s One Mistake: {reference}", [
     heading("The Historian’s One Mistake", realm),
@@ -26,6 +35,7 @@ pub fn draw(realm: Kingdom, scraps: [Scrap], reference: Str) -> Text {
     draw_scraps(scraps),
     draw_blanks(realm),
     draw_answer_line(),
+    name,
     footer(reference),
   ])
 }

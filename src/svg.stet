@@ -23,9 +23,9 @@ pub data Pen { size: Int, face: Face = :roman, color: Text = ink, anchor: Anchor
 // than A4. Inside an SVG a style is read as markup, so it mustn't have a < or an & in it.
 const fit_to_paper: Html = `<style>@media print { svg { max-height: 100vh } }</style>`
 
-// Returns the whole file.
-pub fn page(title: Str, parts: [Html]) -> Text {
-  document: Html = """
+// With `xml()`, this is a whole file.
+pub fn page(title: Str, parts: [Html]) -> Html {
+  """
     <svg xmlns="http://www.w3.org/2000/svg" width="210mm" height="297mm" viewBox="0 0 {page_width} {page_height}" font-family="'Times New Roman', 'Liberation Serif', Times, serif">
     <title>{title}</title>
     {fit_to_paper}
@@ -33,7 +33,6 @@ pub fn page(title: Str, parts: [Html]) -> Text {
     {Html.join(parts)}</svg>
 
     """
-  document.xml()
 }
 
 pub fn text(x: Int, y: Int, words: Str, pen: Pen) -> Html {

@@ -13,10 +13,12 @@ test "wrapping keeps every word, and only a lone word overflows" {
 }
 
 test "a page is an SVG file, the size of A4" {
-  file = page("A title", [circle(1, 2, 3, ink)])
+  file = page("A title", [circle(1, 2, 3, ink)]).xml()
   expect file.starts_with(`<svg xmlns="http://www.w3.org/2000/svg"`) and file.ends_with("</svg>\n")
   expect file.contains(` width="210mm" height="297mm" viewBox="0 0 794 1123"`)
 }
 
 // This still runs where test/print.py has no Chromium to try it in.
-expect page("A title", []).contains(`<style>@media print { svg { max-height: 100vh } }</style>`)
+expect page("A title", [])
+  .xml()
+  .contains(`<style>@media print { svg { max-height: 100vh } }</style>`)

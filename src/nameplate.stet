@@ -1,0 +1,42 @@
+// Writes a pupil's name, which may have any characters, in a space of a fixed size.
+import markup
+import unicode
+import ./svg { Pen, ink }
+
+// The length of a sheet's Name line.
+const room = 256
+
+const largest = 15
+const smallest = 9
+
+// The browser chooses a font for what Times lacks, so a name's width is only a guess. That's why a
+// page keeps 460 units clear for one. The clip lets nothing reach further, nor accents pile higher.
+pub fn draw(x: Int, y: Int, name: Str) -> Html {
+  fitting = room * 1000 / max(name.char_list().sum(c => width_of(c)), 1)
+
+  // A name that would be too small to read is made narrower instead.
+  length: Int? = if fitting < smallest { room } else { none }
+  """
+    <text class="name" x="{x}" y="{y}" font-size="{fitting.clamp(smallest, largest)}" fill="{ink}" textLength="{length}" lengthAdjust="spacingAndGlyphs" clip-path="polygon(-4px -3px, 460px -3px, 460px 20px, -4px 20px) fill-box" unicode-bidi="plaintext" xml:space="preserve">{name}</text>
+
+    """
+}
+
+// In thousandths of the type's size.
+fn width_of(c: Char) -> Int {
+  unaccented = unicode.nfd("{c}").char_list()[0]
+  match unaccented {
+    'A'..='Z' | 'a'..='z' | '0'..='9' | ' ' | '.' | ',' | '-' | '\'' | '’' =>
+      Pen { size: 1000 }.width("{unaccented}")
+
+    // The Arabic Basmala, and then long dashes, Myanmar's AU, a Javanese ornament and cuneiform.
+    '\u{fdfd}' => 10_000
+    '\u{2e3a}' | '\u{2e3b}' | '\u{102a}' | '\u{a9c5}' | '\u{12000}'..='\u{1254f}' => 4000
+    else => match unicode.category(c) {
+      :nonspacing_mark | :format => 300
+      :lowercase_letter | :other_letter | :spacing_mark if unicode.char_width(c) < 2 => 800
+      :uppercase_letter | :other_letter => 1050
+      else => 1300
+    }
+  }
+}
