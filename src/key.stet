@@ -22,8 +22,7 @@ pub fn draw_for(name: Str, made: Chronicle) -> Html {
 }
 
 fn page(made: Chronicle, name: Html) -> Html {
-  draft = made.puzzle.draft
-  reckonings = draft.chains.map(chain => reckoning.follow(chain, draft.facts, draft.truth))
+  reckonings = reckonings_of(made)
   subject_count = made.realm.subjects.size
   stop_height = stop_height_for(subject_count, reckonings.map(it => it.stops.size))
   subject_height = stop_height * 2 / 3
@@ -39,13 +38,27 @@ fn page(made: Chronicle, name: Html) -> Html {
     top += chain_padding + it.stops.size * stop_height
   }
 
-  letter = made.scraps[draft.culprit].letter
+  letter = made.mistake().letter
   moral =
     "Only {letter} is in both chains. Take away any other scrap, and one of them still clashes."
   parts.push(svg.text(center, top + 6, moral, Pen { ..heading, size: 15, anchor: :middle }))
   parts.push(name)
   parts.push(sheet.footer(made.reference()))
   svg.page("Key to {made.reference()}", parts)
+}
+
+fn reckonings_of(made: Chronicle) -> List<Reckoning> {
+  draft = made.puzzle.draft
+  draft.chains.map(chain => reckoning.follow(chain, draft.facts, draft.truth))
+}
+
+fn letters_in(made: Chronicle, it: Reckoning) -> Text {
+  Set.of(it.stops.filter_map(stop => stop.scrap)).map(at => made.scraps[at].letter).join(", ")
+}
+
+// Returns each chain's letters as the key lists them, as in "C, F, B".
+pub fn chain_letters(made: Chronicle) -> List<Text> {
+  reckonings_of(made).map(it => letters_in(made, it))
 }
 
 // The rows share what the headings leave of the page. One in the timeline gets two thirds as much
@@ -56,7 +69,7 @@ fn stop_height_for(subject_count: Size, stop_counts: [Int]) -> Int {
 }
 
 fn draw_verdict(made: Chronicle) -> Html {
-  culprit = made.scraps[made.puzzle.draft.culprit]
+  culprit = made.mistake()
   label = Pen { size: 13, face: :italic, color: faded, anchor: :end }
   Html.join([
     svg.rectangle(margin, 108, right - margin, 76, svg.parchment, svg.rule),
@@ -159,12 +172,11 @@ fn draw_chain(made: Chronicle, it: Reckoning, number: Int, top: Int, row_height:
   scale = Scale.spanning(it.stops.map(stop => stop.year), picture_left, 150)
   (early, late) = (scale.x(it.early.year), scale.x(it.late.year))
   end = top + 8 + it.stops.size * row_height
-  letters = Set.of(it.stops.filter_map(stop => stop.scrap)).map(at => made.scraps[at].letter)
   gap = (it.late.year - it.early.year).with_noun("year", "years")
   measure = if it.late.is_limit { "{gap} or more" } else { gap }
   var parts: List<Html> = [
     svg.line(margin, top - 19, right, top - 19, svg.rule),
-    svg.text(margin, top, "Chain {number}: scraps {letters.join(", ")}", heading),
+    svg.text(margin, top, "Chain {number}: scraps {letters_in(made, it)}", heading),
     svg.rectangle(early, top, late - early, end - top, "#f6dcd6"),
     svg.text((early + late) / 2, end + 16, measure, Pen { size: 12, color: red, anchor: :middle }),
     svg.text(margin + 30, end + 16, conclusion(it), Pen { size: 13, face: :bold, color: red }),

@@ -1,6 +1,8 @@
 // Measures every word on the finished pages, with the font's real widths and not the estimates that
 // laid them out.
+import ./answers
 import ./chronicle { Seed, compose }
+import ./dealer { Seat }
 import ./key
 import ./printed { Mark, groups, marks, read, ungrouped }
 import ./puzzle { Grade }
@@ -269,5 +271,22 @@ test "a sheet and a key keep a space clear for the pupil's name" {
       expect space.is_inside(printable)
       expect (text_areas(rest) + boxes(rest)).filter(it => it.meets(space)) == []
     }
+  }
+}
+
+test "no words on a page of answers run into each other, a name's space or the page's edge" {
+  (grade, first) = (each(Grade.all), each(0, 1000, Int.max_value() - 199))
+  seats = List.filled_by(200, at => Seat { name: "Ada", made: compose(first + at, grade) })
+  for drawn in answers.draw(seats, "class no. {first}") {
+    (page, rest) = (drawn.text(), without_names(drawn.text()))
+    rules = marks(page, "line").map(it => {
+      area_around("a rule", [
+        (it.number("x1"), it.number("y1")),
+        (it.number("x2"), it.number("y2")),
+      ])
+    })
+
+    expect name_areas(page).size == 10
+    expect crowding(text_areas(rest) + name_areas(page) + rules, printable) == []
   }
 }

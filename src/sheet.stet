@@ -8,7 +8,7 @@ import ./nameplate
 import ./svg { Pen, center, faded, margin, red, right }
 import ./wording { capitalized }
 
-const columns = 3
+pub const columns = 3
 const gutter = 11
 const column_width = (right - margin - (columns - 1) * gutter) / columns
 
