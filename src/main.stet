@@ -1,8 +1,12 @@
 import cli
 import io
+import ./answers
+import ./booklet
 import ./chronicle { Chronicle, Seed }
+import ./dealer { Seat }
 import ./key
 import ./puzzle { Grade }
+import ./roster
 import ./sheet
 
 // Any other way to print ends the program with a code of its own if the output is lost. The two
@@ -14,6 +18,8 @@ type Command =
   | save(folder: cli.File, SaveChoice)  // save a sheet and its key in a folder, as SVG
   | sheet(Choice)                       // print the pupil's sheet, as SVG
   | key(Choice)                         // print the teacher's key, as SVG
+  // save a different puzzle for each pupil in a list, as HTML
+  | class(folder: cli.File, list: cli.File, ClassChoice)
 
 data Choice {
   seed: Seed,              // the puzzle's number
@@ -25,9 +31,15 @@ data SaveChoice {
   grade: Grade = :medium,  // how hard it is
 }
 
+data ClassChoice {
+  seed: Seed?,             // the first pupil's number, which is random if it's left out
+  grade: Grade = :medium,  // how hard it is, for a pupil with no grade in the list
+}
+
 Command is cli.Cli
 Choice is cli.Cli { seed as "-s --seed N", grade as "-g --grade" }
 SaveChoice is cli.Cli { seed as "-s --seed N", grade as "-g --grade" }
+ClassChoice is cli.Cli { seed as "-s --seed N", grade as "-g --grade" }
 
 // A random puzzle's number is short enough to copy from a printed sheet.
 const random_seeds = 1_000_000
@@ -50,12 +62,57 @@ fn save(folder: Path, seed: Seed, grade: Grade) {
   io.write_stdout(report)
 }
 
+// This is kept apart from a failure to write, which has another exit code.
+type Unreadable { cause: io.Error }
+
+fn read_pupils(list: Path, usual: Grade) -> List<roster.Pupil> {
+  bytes = io.read(list) catch cause { fail Unreadable { cause } }
+  roster.read(bytes, usual)
+}
+
+fn class_files(seats: [Seat], seed: Seed) -> List<(Text, Text)> {
+  reference = "class no. {seed}"
+  keys = seats.map(seat => key.draw_for(seat.name, seat.made))
+  sheets = seats.map(seat => {
+    sheet.draw_for(seat.name, seat.made.realm, seat.made.scraps, seat.made.reference())
+  })
+
+  [
+    ("answers", booklet.bind("Answers for {reference}", answers.draw(seats, reference))),
+    ("keys", booklet.bind("Keys for {reference}", keys)),
+    ("sheets", booklet.bind("Sheets for {reference}", sheets)),
+  ]
+}
+
+fn save_class(folder: Path, list: Path, seed: Seed, usual: Grade) {
+  seats = dealer.deal(read_pupils(list, usual), seed)
+  var report = ""
+  for seat in seats {
+    report.add("{seat.name}: {seat.made.puzzle.draft.grade.name} no. {seat.made.seed}\n")
+  }
+
+  io.make_folders(folder)
+  for (part, contents) in class_files(seats, seed) {
+    name = "class-{seed}-{part}.html"
+    io.save("{folder}/{name}", contents)
+    report.add("saved {name}\n")
+  }
+
+  io.write_stdout(report)
+}
+
 fn run(command: Command) {
   match command {
     :save(folder, choice) =>
       save(folder.path(), choice.seed else Random.below(random_seeds), choice.grade)
     :sheet(choice) => io.write_stdout(sheet_of(chronicle.compose(choice.seed, choice.grade)))
     :key(choice) => io.write_stdout(key.draw(chronicle.compose(choice.seed, choice.grade)))
+    :class(folder, list, choice) => save_class(
+      folder.path(),
+      list.path(),
+      choice.seed else Random.below(random_seeds),
+      choice.grade,
+    )
   }
 }
 
@@ -70,6 +127,13 @@ fn main() -> u8 {
     return 0
   }
 
-  run(command) catch e { return report_unwritten(e) }
+  run(command) catch e {
+    return match e {
+      io.Error(unwritten) => report_unwritten(unwritten)
+      Unreadable(list) => io.report(2, "historian: {list.cause}")
+      roster.BadList(fault) => io.report(2, "historian: {fault}")
+    }
+  }
+
   0
 }

@@ -1,5 +1,6 @@
 // These tests run the real main on a simulated machine.
-import server/scenarios { CommandResult, read_file, run_command, write_file }
+import server/scenarios { CommandResult, main_host, read_file, run_command, write_file }
+import ./printed { groups, texts }
 
 fn with_tool(scene: fn()) {
   scenarios.run(main, autostart: false, files: [("taken", "")], scene)
@@ -108,7 +109,7 @@ test "save exits with 1 if it can't write" with scenarios {
 
 test "help is printed for the program, and for each command" with scenarios {
   with_tool(() => {
-    for command in ["", "save", "sheet", "key"] {
+    for command in ["", "save", "sheet", "key", "class"] {
       outcome = run_command("{command} --help")
       expect outcome.exit_code == 0 and outcome.stderr == ""
       expect outcome.stdout.starts_with("usage: historian {command}")
@@ -124,6 +125,8 @@ test "a wrong command line exits with 2" with scenarios {
       "save",
       "sheet",
       "key",
+      "class",
+      "class out",
       "sheet -s x",
       "sheet --seed=-1",
       "sheet --seed 9223372036854775808",
@@ -132,5 +135,134 @@ test "a wrong command line exits with 2" with scenarios {
       outcome = run_command(arguments)
       expect outcome.exit_code == 2 and outcome.stdout == "" and outcome.stderr != ""
     }
+  })
+}
+
+const parts: List<Text> = ["answers", "keys", "sheets"]
+
+fn run_class(list: [u8], options: Str) -> CommandResult {
+  write_file("pupils.txt", list)
+  run_command("class set pupils.txt {options}")
+}
+
+fn class_file(seed: Seed, part: Str) -> Text? { read_file("set/class-{seed}-{part}.html") }
+
+fn report_of(seed: Seed, pupils: [Text]) -> CommandResult {
+  lines = pupils + parts.map(part => "saved class-{seed}-{part}.html")
+  CommandResult { stdout: lines.join("\n") + "\n" }
+}
+
+test "class names each pupil's puzzle, and a longer list changes none of them" with scenarios {
+  six: List<Text> = [
+    "Ada: medium no. 19",
+    "Ben: medium no. 2019",
+    "Cleo: medium no. 3019",
+    "Dev: medium no. 5019",
+    "Esme: medium no. 6019",
+    "Finn: medium no. 7019",
+  ]
+  more: List<Text> = [
+    "Gus: easy no. 8019",
+    "Hana: hard no. 9019",
+    "Ivo: medium no. 10019",
+    "Jun: medium no. 11019",
+    "Kit: medium no. 12019",
+    "Lena: medium no. 13019",
+  ]
+  list = "Ada\nBen\nCleo\nDev\nEsme\nFinn\n"
+  with_tool(() => {
+    expect run_class(list, "--seed 19") == report_of(19, six)
+    expect run_class("{list}Gus: easy\nHana: hard\nIvo\nJun\nKit\nLena", "--seed 19")
+      == report_of(19, six + more)
+  })
+}
+
+test "class reads an untidy list" with scenarios {
+  list = "\u{feff}Okafor, Ada: Hard\r\n\r\n  Zoë O'Neill  \r\nSam\t\r\n \t\r\nSam\tMEDIUM\r\n"
+    + "<b>Tom & \"Tim\"</b>:\r\nNguyễn Thị Hoa : hard \r\nhard\r\n"
+  with_tool(() => {
+    expect run_class(list, "-s 1 -g easy") == report_of(1, [
+      "Okafor, Ada: hard no. 1",
+      "Zoë O'Neill: easy no. 1001",
+      "Sam: easy no. 3001",
+      "Sam: medium no. 4001",
+      "<b>Tom & \"Tim\"</b>: easy no. 7001",
+      "Nguyễn Thị Hoa: hard no. 8001",
+      "hard: easy no. 9001",
+    ])
+  })
+}
+
+test "class takes the longest names and the highest seed" with scenarios {
+  (wide, accented, seed) = ("W".repeat(40), "é".repeat(40), Int.max_value())
+  with_tool(() => {
+    expect run_class("{wide}\n{accented}\nAda\n", "--seed {seed} --grade hard") == report_of(seed, [
+      "{wide}: hard no. {seed}",
+      "{accented}: hard no. 999",
+      "Ada: hard no. 1999",
+    ])
+  })
+}
+
+test "class exits with 2 for a bad list or none, and doesn't even make the folder" with scenarios {
+  crowd = List.filled_by(201, at => "P{at + 1}\n").join("")
+  with_tool(() => {
+    for (list, complaint) in [
+      (Text("Ada: easy\n\nBen: tricky\n: hard\n"), "line 3 "),
+      ("Ada\n{"W".repeat(41)}\n", "line 2 "),
+      (Text("\n  \n"), "no pupils"),
+      (crowd, "more than 200 pupils"),
+    ] {
+      outcome = run_class(list, "--seed 7")
+      expect outcome.exit_code == 2 and outcome.stdout == "" and outcome.stderr.contains(complaint)
+    }
+
+    outcome = run_command("class set lost.txt")
+    expect outcome.exit_code == 2 and outcome.stdout == "" and outcome.stderr.contains("lost.txt")
+    expect not main_host().run_function(() => io.exists("set"))
+  })
+}
+
+// Returns what `sheet` or `key` prints for each pupil, with their name put in above its last words.
+fn pages_by_hand(command: Str, pupils: [(Str, Str, Int)]) -> Text {
+  pupils
+    .map(((name, grade, number)) => {
+      var lines = run_command("{command} -s {number} -g {grade}").stdout.lines().map(it => Text(it))
+      lines.insert(lines.size - 2, name)
+      lines.join("\n") + "\n"
+    })
+    .join("")
+}
+
+// Returns a file's pages, with each name's element cut down to its words.
+fn pages_in(file: Str) -> Text {
+  body =
+    (file.cut_text("<body>\n").1 else panic("there's no body")).trim_suffix("</body>\n</html>\n")
+  body.lines().map(line => (texts(line, `class="name"`).first() else line) + "\n").join("")
+}
+
+test "a class's files have each pupil's own puzzle, in order, and nothing else" with scenarios {
+  pupils = [("Sam", "hard", 1), ("Zoë", "easy", 1001), ("Sam", "easy", 3001)]
+  with_tool(() => {
+    expect run_class("Sam: hard\nZoë\nSam", "-s 1 -g easy").exit_code == 0
+    [answer_file, key_file, sheet_file] =
+      parts.filter_map(part => class_file(1, part)) else panic("a file is missing")
+    expect pages_in(key_file) == pages_by_hand("key", pupils)
+    expect pages_in(sheet_file) == pages_by_hand("sheet", pupils)
+    expect groups(answer_file, "pupil").map(entry => texts(entry)[..2].join(", "))
+      == ["Sam, Hard puzzle no. 1", "Zoë, Easy puzzle no. 1001", "Sam, Easy puzzle no. 3001"]
+
+    // What's around the sheets knows nothing of their puzzles, so it can't give an answer away.
+    expect sheet_file.cut_text("<svg").0
+      == booklet.bind("Sheets for class no. 1", []).cut_text("</body>").0
+  })
+}
+
+test "a random class is medium, and can be dealt again from its first number" with scenarios {
+  with_tool(() => {
+    outcomes = List.filled_by(3, _ => run_class("Ada\nBen", ""))
+    seeds = outcomes.filter_map(it => it.stdout.lines()[0].trim_prefix("Ada: medium no. ").to_int())
+    expect Set.of(seeds).size == 3 and seeds.all(seed => 0 <= seed < 1_000_000)
+    expect run_class("Ada\nBen", "-s {seeds[0]}") == outcomes[0]
   })
 }
