@@ -250,9 +250,14 @@ test "words are dark on pale paper, or pale on a dark badge" (seed: Seed, grade:
 
 // Returns all that each name could be painted on, whatever its characters and their font.
 fn name_areas(page: Str) -> List<Area> {
-  marks(page, "text").filter(it => it.attributes.has("clip-path")).map(it => {
-    (x, y) = (it.number("x"), it.number("y"))
-    Area { name: it.words, left: x - 4, top: y - 17, right: x + 460, bottom: y + 6 }
+  marks(page, "text").filter_map(it => {
+    [points] = try read(try it.attributes.get("style"), "clip-path: polygon(*) view-box")
+      else panic("a clip is one polygon")
+    area_around(it.words, points.split(',').map(point => {
+      [x, y] = point.words().filter_map(word => word.trim_suffix("px").to_int())
+        else panic("{point} isn't a point")
+      (x, y)
+    }))
   })
 }
 

@@ -13,11 +13,12 @@ const smallest = 9
 // page keeps 460 units clear for one. The clip lets nothing reach further, nor accents pile higher.
 pub fn draw(x: Int, y: Int, name: Str) -> Html {
   fitting = room * 1000 / max(name.char_list().sum(c => width_of(c)), 1)
+  (left, right, top, bottom) = (x - 4, x + 460, y - 17, y + 6)
 
   // A name that would be too small to read is made narrower instead.
   length: Int? = if fitting < smallest { room } else { none }
   """
-    <text class="name" x="{x}" y="{y}" font-size="{fitting.clamp(smallest, largest)}" fill="{ink}" textLength="{length}" lengthAdjust="spacingAndGlyphs" clip-path="polygon(-4px -3px, 460px -3px, 460px 20px, -4px 20px) fill-box" unicode-bidi="plaintext" xml:space="preserve">{name}</text>
+    <text class="name" x="{x}" y="{y}" font-size="{fitting.clamp(smallest, largest)}" fill="{ink}" textLength="{length}" lengthAdjust="spacingAndGlyphs" style="clip-path: polygon({left}px {top}px, {right}px {top}px, {right}px {bottom}px, {left}px {bottom}px) view-box" unicode-bidi="plaintext" xml:space="preserve">{name}</text>
 
     """
 }
@@ -34,7 +35,8 @@ fn width_of(c: Char) -> Int {
     '\u{2e3a}' | '\u{2e3b}' | '\u{102a}' | '\u{a9c5}' | '\u{12000}'..='\u{1254f}' => 4000
     else => match unicode.category(c) {
       :nonspacing_mark | :format => 300
-      :lowercase_letter | :other_letter | :spacing_mark if unicode.char_width(c) < 2 => 800
+      :lowercase_letter => 600
+      :other_letter | :spacing_mark if unicode.char_width(c) < 2 => 700
       :uppercase_letter | :other_letter => 1050
       else => 1300
     }

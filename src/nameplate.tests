@@ -16,6 +16,7 @@ test fit {
   "Ada"                                     => (15, none)
   "é".repeat(30)                            => (15, none)
   "Maximiliana Featherstonehaugh-Wentworth" => (13, none)
+  "Александра Константиновна Щербакова-Ли"  => (10, none)
   "W".repeat(20)                            => (12, none)
   "王".repeat(20)                           => (12, none)
   "W".repeat(40)                            => (9, "256")
