@@ -84,16 +84,32 @@ fn class_files(seats: [Seat], seed: Seed) -> List<(Text, Text)> {
   ]
 }
 
+fn class_file_name(seed: Seed, part: Str) -> Text { "class-{seed}-{part}.html" }
+
+// Opening it first refuses what saving would, such as a folder or a file that's only for reading.
+fn remove_to_replace(path: Path) {
+  if io.exists(path) { _ = io.open_to_write(path, create: false) }
+  io.remove(path)
+}
+
+// Another list gives the same names to other puzzles. So earlier sheets go first and the new ones
+// come last, and a failure leaves no sheets beside answers or keys that don't match them.
 fn save_class(folder: Path, list: Path, seed: Seed, usual: Grade) {
+  claim before io.make_folders(_) { read_pupils returned _ }
+  claim before io.save(_, _, _) { io.lock returned _ and io.remove returned _ }
+
   seats = dealer.deal(read_pupils(list, usual), seed)
   var report = ""
   for seat in seats {
     report.add("{seat.name}: {seat.made.puzzle.draft.grade.name} no. {seat.made.seed}\n")
   }
 
+  files = class_files(seats, seed)
   io.make_folders(folder)
-  for (part, contents) in class_files(seats, seed) {
-    name = "class-{seed}-{part}.html"
+  _lock = io.lock("{folder}/")
+  remove_to_replace("{folder}/{class_file_name(seed, "sheets")}")
+  for (part, contents) in files {
+    name = class_file_name(seed, part)
     io.save("{folder}/{name}", contents)
     report.add("saved {name}\n")
   }

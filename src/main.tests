@@ -1,4 +1,5 @@
 // These tests run the real main on a simulated machine.
+import file_details
 import server/scenarios { CommandResult, main_host, read_file, run_command, write_file }
 import ./printed { groups, texts }
 
@@ -264,5 +265,74 @@ test "a random class is medium, and can be dealt again from its first number" wi
     seeds = outcomes.filter_map(it => it.stdout.lines()[0].trim_prefix("Ada: medium no. ").to_int())
     expect Set.of(seeds).size == 3 and seeds.all(seed => 0 <= seed < 1_000_000)
     expect run_class("Ada\nBen", "-s {seeds[0]}") == outcomes[0]
+  })
+}
+
+fn saved_class() -> List<Text?> { parts.map(part => class_file(7, part)) }
+
+test "class replaces files of the same name, and leaves others alone" with scenarios {
+  with_tool(() => {
+    _ = run_class("Ada", "-s 7")
+    fresh = saved_class()
+    write_file("set/class-70-sheets.html", "old")
+    _ = run_class("Ben\nCleo", "-s 7 -g hard")
+    expect run_class("Ada", "-s 7").exit_code == 0 and saved_class() == fresh
+    expect class_file(70, "sheets") == "old"
+
+    expect run_class("Ben: tricky", "-s 7").exit_code == 2 and saved_class() == fresh
+  })
+}
+
+test "no sheets are left if the answers or the keys can't be saved" with scenarios {
+  part = each("answers", "keys")
+  with_tool(() => {
+    write_file("set/class-7-sheets.html", "old")
+    write_file("set/class-7-{part}.html/in-the-way", "")
+    outcome = run_class("Ada", "-s 7")
+    expect outcome.exit_code == 1 and outcome.stdout == "" and outcome.stderr.contains(part)
+    expect class_file(7, "sheets") is none
+  })
+}
+
+test "nothing changes if the earlier sheets can't be replaced" with scenarios {
+  is_folder = each(true, false)
+  with_tool(() => {
+    _ = run_class("Ada", "-s 7")
+    main_host().run_function(() => {
+      if is_folder {
+        io.remove("set/class-7-sheets.html")
+        io.make_folders("set/class-7-sheets.html")
+      } else {
+        file_details.chmod("set/class-7-sheets.html", 0o444)
+      }
+    })
+
+    before = saved_class()
+    outcome = run_class("Ben", "-s 7")
+    expect outcome.exit_code == 1 and outcome.stdout == "" and saved_class() == before
+    expect run_command("class taken pupils.txt").exit_code == 1
+  })
+}
+
+test "whatever fails, any sheets that are left match the answers and the keys" with scenarios {
+  with_tool(() => {
+    _ = run_class("Ada", "-s 7 -g easy")
+    later = saved_class()
+    _ = run_class("Ben", "-s 7")
+    earlier = saved_class()
+    write_file("pupils.txt", "Ada")
+
+    outcome = simulate(() => run_command("class set pupils.txt -s 7 -g easy"))
+    left = saved_class()
+    expect left[2] is none or left == earlier or left == later
+    if outcome.exit_code == 0 or outcome.stdout != "" { expect left == later }
+  })
+}
+
+test "two classes that are saved at once don't get mixed" with scenarios {
+  with_tool(() => {
+    write_file("a.txt", "Ada: easy")
+    write_file("b.txt", "Ben")
+    scenarios.check_concurrent("class set a.txt -s 7", "class set b.txt -s 7")
   })
 }

@@ -6,6 +6,9 @@ set -e
 mkfifo pipe
 exec 3<> pipe 4> pipe 3<&- 5< /dev/null
 
+printf 'Ada\nBen\n' > pupils.txt
+"$PROGRAM" class whole pupils.txt --seed 7
+
 expect_failure() {
   code=0
   "$PROGRAM" "$@" >&"$output" 2> errors || code=$?
@@ -23,6 +26,9 @@ for output in 4 5; do
   # Only the report was lost, so both pages are there.
   "$PROGRAM" sheet --seed 7 | cmp - "saved-$output/medium-7-sheet.svg"
   "$PROGRAM" key --seed 7 | cmp - "saved-$output/medium-7-key.svg"
+
+  expect_failure class "class-$output" pupils.txt --seed 7
+  diff -r whole "class-$output"
 
   expect_failure --help
   expect_failure save --help
