@@ -14,6 +14,11 @@ import zlib
 PAPERS = {"A4": (210, 297), "Letter": (215.9, 279.4)}  # In millimeters.
 SEEDS = {"easy": [0, 325, 461], "medium": [0, 11, 46], "hard": [7, 53, 277, 2**63 - 1]}
 
+# The first few are as wide or as tall as a name can be.
+NAMES = [it * 40 for it in "W@‱王😀ш\ufdfd"] + ["‱" * 21, "ص\u200c" * 20, "Z" + "\u0301\u0323" * 19]
+NAMES += ["Ada", "Mary  Ann", "Nguyễn Thị Hoa", "محمد (Mo)", "\u202eAda", "A\u2028B\uffff"]
+NAMES += ['<b>Tom & "Tim"</b>', "</svg><script>", "<!-- &amp;", "]]>", "Maximiliana " * 3 + "Lee"]
+
 
 class Browser:
     """One tab of Chromium, driven by its DevTools protocol, which alone can choose the paper."""
@@ -69,10 +74,15 @@ class Browser:
         return base64.b64decode(reply["data"])
 
 
-def placement(pdf):
-    """Returns the area that's printed, and the page's own, as (left, top, width, height) in mm."""
-    content = zlib.decompress(re.search(rb"stream\n(.*?)\nendstream", pdf, re.S)[1]).decode()
+def pieces_of(pdf):
+    """Returns what's drawn on each piece of paper."""
+    numbers = re.findall(rb"/Type /Page\b.*?/Contents (\d+) 0 R", pdf, re.S)
+    starts = [pdf.index(b"stream\n", pdf.index(b"\n%s 0 obj" % it)) + 7 for it in numbers]
+    return [zlib.decompressobj().decompress(memoryview(pdf)[at:]).decode() for at in starts]
 
+
+def placement(content):
+    """Returns the area that's printed, and the page's own, as (left, top, width, height) in mm."""
     # Chromium sets its unit, clips to the margins, and scales the page's white background.
     pattern = r"(\S+) .* cm\nq\n(.*) re\nW\* n\nq\n(.*) cm\n(?:.*\n){2}0 0 794 1123 re\n"
     found = re.match(pattern, content)
@@ -82,13 +92,18 @@ def placement(pdf):
     return printed, (matrix[4], matrix[5], matrix[0] * 794, matrix[3] * 1123)
 
 
-def faults_in_print(pdf, paper):
-    pieces = len(re.findall(rb"/Type /Page\b", pdf))
-    if pieces != 1:
-        yield f"takes {pieces} pieces of paper"
+def faults_in_print(pdf, paper, page_count=1):
+    pieces = pieces_of(pdf)
+    if len(pieces) != page_count:
+        yield f"takes {len(pieces)} pieces of paper"
 
+    for piece in pieces:
+        yield from faults_in_piece(piece, paper)
+
+
+def faults_in_piece(content, paper):
     # Half a millimeter allows for rounding. A page has nothing that near its edge.
-    printed, page = placement(pdf)
+    printed, page = placement(content)
     for axis in [0, 1]:
         start, end = printed[axis], printed[axis] + printed[axis + 2]
         if page[axis] < start - 0.5 or page[axis] + page[axis + 2] > end + 0.5:
@@ -119,6 +134,32 @@ def save(grade, seed):
     return [pathlib.Path("puzzles", name) for name in names]
 
 
+def faults_in_names(browser, part):
+    found = browser.evaluate(
+        """[...document.querySelectorAll(".name")].map(it => [
+            it.textContent, it.getNumberOfChars(), it.getBBox().x - it.getAttribute("x"),
+            it.getBBox().width,
+        ])"""
+    )
+    if [it[0] for it in found] != NAMES:
+        yield f"has the names {found}"
+
+    for name, drawn, start, width in found:
+        if drawn != len(name.encode("utf-16-le")) // 2:
+            yield f"leaves something out of {name}"
+        if start < -4 or start + width > 460:
+            yield f"cuts off {name}"
+        if part == "sheets" and name.isascii() and width > 258:
+            yield f"has {name} past the end of its line"
+
+
+def save_class():
+    lines = [f"{name}: {list(SEEDS)[at % 3]}\n" for at, name in enumerate(NAMES)]
+    pathlib.Path("pupils.txt").write_text("".join(lines), encoding="utf-8")
+    subprocess.check_output([os.environ["PROGRAM"], "class", "set", "pupils.txt", "--seed", "7"])
+    return {"answers": (len(NAMES) + 9) // 10, "keys": len(NAMES), "sheets": len(NAMES)}
+
+
 if not shutil.which("chromium"):
     pathlib.Path(os.environ["SKIP_FILE"]).write_text("Chromium isn't installed")
     sys.exit()
@@ -133,5 +174,12 @@ with Browser() as browser:
         for paper in PAPERS:
             found = faults_in_print(browser.pdf(paper), paper)
             faults += [f"{page.name} on {paper} {it}" for it in found]
+
+    for part, page_count in save_class().items():
+        browser.open(pathlib.Path("set", f"class-7-{part}.html"))
+        faults += [f"the {part} file {it}" for it in faults_in_names(browser, part)]
+        for paper in PAPERS:
+            found = faults_in_print(browser.pdf(paper), paper, page_count)
+            faults += [f"the {part} file on {paper} {it}" for it in found]
 
 sys.exit("\n".join(faults) or None)
