@@ -30,15 +30,20 @@ fn width_of(c: Char) -> Int {
     'A'..='Z' | 'a'..='z' | '0'..='9' | ' ' | '.' | ',' | '-' | '\'' | '’' =>
       Pen { size: 1000 }.width("{unaccented}")
 
-    // The Arabic Basmala, and then long dashes, Myanmar's AU, a Javanese ornament and cuneiform.
+    // These are far wider than others of their kind: two digraphs, the Arabic Basmala, and then
+    // long dashes, Myanmar's AU, a Javanese ornament and cuneiform.
+    'ǆ' | 'ǳ' => 1050
     '\u{fdfd}' => 10_000
     '\u{2e3a}' | '\u{2e3b}' | '\u{102a}' | '\u{a9c5}' | '\u{12000}'..='\u{1254f}' => 4000
     else => match unicode.category(c) {
       :nonspacing_mark | :format => 300
-      :lowercase_letter => 600
-      :other_letter | :spacing_mark if unicode.char_width(c) < 2 => 700
-      :uppercase_letter | :other_letter => 1050
+      :lowercase_letter if is_in_narrow_script(c) => 600
+      :other_letter | :spacing_mark if is_in_narrow_script(c) => 700
+      :uppercase_letter | :lowercase_letter | :other_letter => 1050
       else => 1300
     }
   }
 }
+
+// These run from Latin to Oriya, with Greek, Cyrillic, Hebrew and Arabic, and then Thai and Lao.
+fn is_in_narrow_script(c: Char) -> Bool { c < '\u{b80}' or c is '\u{e00}'..='\u{eff}' }

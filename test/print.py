@@ -16,6 +16,7 @@ SEEDS = {"easy": [0, 325, 461], "medium": [0, 11, 46], "hard": [7, 53, 277, 2**6
 
 # The first few are as wide or as tall as a name can be.
 NAMES = [it * 40 for it in "W@‱王😀ш\ufdfd"] + ["‱" * 21, "ص\u200c" * 20, "Z" + "\u0301\u0323" * 19]
+NAMES += [it * count for it in "\u1676\ufb17\U0001d4f6ǆ" for count in [27, 40]]
 NAMES += ["Ada", "Mary  Ann", "Nguyễn Thị Hoa", "محمد (Mo)", "\u202eAda", "A\u2028B\uffff"]
 NAMES += ['<b>Tom & "Tim"</b>', "</svg><script>", "<!-- &amp;", "]]>", "Maximiliana " * 3 + "Lee"]
 
