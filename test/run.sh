@@ -18,3 +18,11 @@ done
 
 "$PROGRAM" save random
 test "$(ls random | wc -l)" -eq 2
+
+# The largest class has a page of answers for every ten pupils, and a key and a sheet for each.
+seq -f '%040g: hard' 200 > pupils.txt
+"$PROGRAM" class set pupils.txt --seed "$seed" > report
+test "$(wc -l < report)" -eq 203
+test "$(grep -c '^<svg' "set/class-$seed-answers.html")" -eq 20
+test "$(grep -c '^<svg' "set/class-$seed-keys.html")" -eq 200
+test "$(grep -c '^<svg' "set/class-$seed-sheets.html")" -eq 200
