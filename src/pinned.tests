@@ -3,7 +3,9 @@
 import codec
 import sha256
 import ./chronicle { Seed, compose }
+import ./dealer
 import ./puzzle { Grade }
+import ./roster { Pupil }
 
 // Returns all that an old sheet and a new key have to agree on. Sources, asides and the choice of
 // chains are left out, since they're each on only one of the pages.
@@ -156,4 +158,20 @@ test fingerprint {
   excepted(:easy), :easy     => "419a9f1146c70432"
   excepted(:medium), :medium => "c07a33939db03a0d"
   excepted(:hard), :hard     => "5de80412fa990f26"
+}
+
+// The class is as large as one can be, and has runs of each grade.
+fn fingerprint_of_class(seed: Seed) -> Text {
+  pupils = List.filled_by(200, at => Pupil { name: "Sam", grade: Grade.all[at / 7 % 3] })
+  dealt = dealer.deal(pupils, seed).map(seat => {
+    "{seat.made.seed} {transcript(seat.made.seed, seat.made.puzzle.draft.grade)}"
+  })
+
+  codec.hex(sha256.sha256(dealt.join("\n\n"))[..8])
+}
+
+test fingerprint_of_class {
+  7                         => "1e078551263c1cf4"
+  999_999                   => "f4b4000b381838f3"
+  Int.max_value() - 100_000 => "9452e61c4a57a8c0"
 }
