@@ -65,5 +65,6 @@
 - In a class list, a line that isn't UTF-8 is a bad line. A bad line is named even if there are also
   too many pupils. The control characters are U+0000 to U+001F and U+007F to U+009F.
 - A name is at the foot of its key, as it is on its sheet. A long one is set smaller, and a very long
-  one narrower too. Accents that are piled so high as to reach other words are cut off.
+  one narrower too. One in unusually wide letters may run past the end of the Name line. Accents that
+  are piled so high as to reach other words are cut off.
 - The answers have ten pupils to a page.

@@ -29,6 +29,36 @@ The grade and the seed are printed at the foot of both pages, and make the same 
 
 It exits with 2 for a wrong command line, and with 1 if it can't write.
 
+## A puzzle for each pupil
+List 1 to 200 pupils in a UTF-8 text file, one to a line, in seating order. A name has up to 40
+characters. After a colon or a tab, a pupil may have a grade of their own, and the rest get `--grade`.
+
+    Okafor, Ada: Hard
+    Zoë O'Neill
+    Sam
+
+Then run this, or leave out `--seed` for a random class:
+
+    ./historian class puzzles pupils.txt --seed 7 --grade easy
+
+It saves three files, and prints each pupil's grade and number, which `sheet` and `key` also take.
+
+| File | What it has, in the list's order |
+|-|-|
+| class-7-answers.html | each pupil's mistake, correction, chains and years, to mark from, ten pupils to a page |
+| class-7-keys.html | each pupil's key, with their name at the foot |
+| class-7-sheets.html | each pupil's sheet, with their name on its Name line |
+
+Open a file in a browser and print it once, with the default margins and scale, on A4 or Letter.
+
+No two pupils get the same puzzle, and no two within two places of each other have the same letter
+as their answer. The same list, seed and grade deal the same puzzles again, and adding a pupil at the
+end changes nobody else's.
+
+If the list is wrong or can't be read, it exits with 2, names the first bad line if there is one,
+and saves nothing. If it can't write, it may leave no sheets for that seed, but never ones that
+don't match the answers and the keys.
+
 ## What's proved, and what's tested
 
 ### Checked on every run, by checks that are proved
@@ -62,6 +92,13 @@ checked against the years and rules of its own chronicle's kingdom, and that the
 checked statement, worded from it. Making a puzzle is **proved** never to call the random library's
 `between`, `chance` or `choice`, whose results may change with a release of Stet.
 
+### Proved of a class
+- Each pupil is dealt the puzzle of their grade and number, in the list's order, and the first number
+  is the seed (src/dealer.stet).
+- No two pupils have the same number, and no two within two places have the same letter as their
+  answer.
+- A list is accepted only if it gives 1 to 200 pupils, and the folder isn't made until it has been.
+
 ### Only tested
 The proofs stop at statements and years. They don't cover the English or the drawing, and they take
 `holds` and `compares` in src/facts.stet as the meaning of a statement.
@@ -90,4 +127,11 @@ The proofs stop at statements and years. They don't cover the English or the dra
   New Roman or a font of the same widths (src/legibility.tests).
 - That a page prints whole on one piece of A4 or Letter. Only Chromium is tried (test/print.py, which
   needs Python, and is skipped if there's no Chromium).
+- That a class's list is read as it should be, that the later numbers are the ones that NOTES.md's
+  rule 15 gives, and that different numbers make different puzzles. Three classes of 200 are pinned.
+- That a class's sheets and keys are those of `sheet` and `key` with just a name added, and that its
+  answers agree with its keys and follow its sheets' blanks.
+- That a class's files print a page to a piece of paper, and that names fit and stay clear of other
+  words. That's in Chromium too, with the fonts at hand. A name needs some font that has its letters.
+- That a crash, a power cut, a failing disk or a second run leaves no sheets that don't match.
 - The command line, saving, and the exit code when output is lost.
