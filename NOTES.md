@@ -1,26 +1,35 @@
 # Notes
 
 ## Open questions about the spec
-- **What does a tab at the start of a line in a class list mean?** A name runs to the first tab, but
-  tabs around a name are ignored. It's taken as an indent, unless just a grade follows. That's how a
-  spreadsheet writes a row whose name is missing, so such a line is refused.
+- **Is it right that a few sheets get no year from `--start`?** A year that may be trusted is evidence
+  too, so rules 3 and 6 count it, and they outrank the wish for a start. On about 1 hard sheet in 750
+  (such as no. 102), and very rarely at another grade (easy no. 5712), every blank would break one of
+  them. Such a sheet is left as it is, and the teacher is told.
+- **Does it matter that a start in another blank is a slight hint?** The first blank would break
+  those rules on about 1 easy or medium sheet in 10, and 1 hard sheet in 6. The mistake is then one
+  of the three or more scraps that give a calendar year: always on an easy sheet, 4 times in 5 on a
+  medium one and over half the time on a hard one. It's taken not to count under rule 6, since it
+  doesn't say which of them. Hiding it would mean moving the start on many more sheets.
 
 ## Rules that must always hold
 1. The scraps on a sheet can't all be true.
 2. Take away the scrap that the key blames, and the rest agree. Take away any other, and they don't.
 3. Above the easiest grade, no two scraps alone contradict each other. At the hardest, no three do.
+   That's so even with the help of a year that's filled in.
 4. The key is right: its timeline fits every scrap but the false one, and its two chains really
    clash and share only that scrap. Its pictures show the same years as its words.
 5. A scrap's words mean, in whole years, just what the program reasoned with.
 6. The sheet doesn't give the answer away, and everything on it can be read. Read by itself, with
-   the order of the rulers, the false scrap is one that could have been true on another sheet. How
-   early or late a calendar year is doesn't count.
+   the order of the rulers and any year that's filled in, the false scrap is one that could have been
+   true on another sheet. How early or late a calendar year is doesn't count, but how far it is from
+   a year that's filled in does.
 7. The same seed and grade give the same puzzle in every later version, so a key always matches a
    sheet that was printed earlier. That covers the kingdom, the scraps' letters and sentences, the
    answer and the years. Sources, remarks, layout and the key's choice of chains may change. The
    owner will make no more exceptions.
-8. A pupil may trust the order of the rulers and the sheet's rules for counting, which are never the
-   mistake. The answer is the same with or without assuming that things end after they begin.
+8. A pupil may trust the order of the rulers, the sheet's rules for counting and a year that's filled
+   in, which are never the mistake. The answer is the same with or without assuming that things end
+   after they begin.
 9. There are three grades.
 10. The true scraps give every year that the sheet has a blank for.
 11. Above the easiest grade, no two scraps compare the same two dates. "During" compares its date
@@ -31,7 +40,8 @@
 13. No two pupils in a class get the same puzzle, and no two within two places of each other have
     the same letter as their answer.
 14. A pupil's sheet, key and answers all belong to the puzzle of their grade and number. Apart from
-    the name, the sheet and the key are just what `sheet` and `key` give.
+    the name, the sheet and the key are just what `sheet` and `key` give, with `--start` if the class
+    had it.
 15. The same list, seed and grade deal the same puzzles in every later version. The first pupil's
     number is the seed. Each later one's is 1000 more than the last, or as many thousands more as it
     takes to keep rule 13's letters apart. After the highest number comes 0.
@@ -39,6 +49,9 @@
     can be read, whatever the names.
 17. A failure never leaves a class's sheets, even an earlier run's, beside answers or keys of the
     same seed that don't match them.
+18. A year that's filled in is the one that the key gives for that blank. The same seed and grade
+    always get the same start.
+19. Apart from that year and the words about it, a sheet is the same with `--start` as without.
 
 ## Other rules that a user would notice
 - "During" includes the first year and the last. "Before" and "after" never mean in the same year.
@@ -62,9 +75,16 @@
 - `class` removes the earlier sheets of its seed, and then saves the answers, the keys and the sheets.
   So a failure may leave no sheets. It prints once all three are saved, and keeps them even if it
   can't. Two runs that save in one folder take turns.
+- In a class list, a tab at the start of a line is an indent, unless just a grade follows. That's how
+  a spreadsheet writes a row whose name is missing, so it's a bad line.
 - In a class list, a line that isn't UTF-8 is a bad line. A bad line is named even if there are also
   too many pupils. The control characters are U+0000 to U+001F and U+007F to U+009F.
 - A name is at the foot of its key, as it is on its sheet. A long one is set smaller, and a very long
   one narrower too. One in unusually wide letters may run past the end of the Name line. Accents that
   are piled so high as to reach other words are cut off.
 - The answers have ten pupils to a page.
+- If the first blank would break rule 3 or 6, `--start` fills in the last one that doesn't. Where that
+  year is both a death and the next crowning, only the death is filled in.
+- A year that's filled in isn't a scrap, so under rule 11 a true scrap may give the same year.
+- A sheet that can have no start is named on standard error, once it's printed or saved. The exit
+  code and standard output are as usual.
