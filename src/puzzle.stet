@@ -30,17 +30,17 @@ spec fn rest_give(facts: [Fact], removed: Int, date: Date, year: Int) -> Bool {
   }
 }
 
-spec fn can_hold(fact: Fact, norms: [Fact]) -> Bool {
+pub spec fn can_hold(fact: Fact, norms: [Fact]) -> Bool {
   any years: List<Int> { holds(fact, years) and all_hold(norms, years) }
 }
 
-spec fn can_agree(a: Fact, b: Fact, ground_rules: [Fact]) -> Bool {
+pub spec fn can_agree(a: Fact, b: Fact, ground_rules: [Fact]) -> Bool {
   any years: List<Int> {
     holds(a, years) and holds(b, years) and all_hold(ground_rules, years)
   }
 }
 
-spec fn three_can_agree(a: Fact, b: Fact, c: Fact, ground_rules: [Fact]) -> Bool {
+pub spec fn three_can_agree(a: Fact, b: Fact, c: Fact, ground_rules: [Fact]) -> Bool {
   any years: List<Int> {
     holds(a, years) and holds(b, years) and holds(c, years) and all_hold(ground_rules, years)
   }
