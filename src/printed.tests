@@ -66,3 +66,19 @@ pub fn Mark.corners(self) -> List<(Int, Int)> {
     (x, y)
   })
 }
+
+// Returns what's written on each of a sheet's blanks for a year, in reading order.
+pub fn blanks_in(sheet: Str) -> List<Text> {
+  frame = ungrouped(sheet)
+  words = marks(frame, "text")
+  marks(frame, "line")
+    .filter(line => line.number("x2") - line.number("x1") < 50)
+    .sorted_by(line => (line.number("y1"), line.number("x1")))
+    .map(line => words.filter(it => it.is_centered_on(line)).map(it => it.words).join(" "))
+}
+
+fn Mark.is_centered_on(self, line: Mark) -> Bool {
+  @number("x") * 2 == line.number("x1") + line.number("x2")
+    and 0 < line.number("y1") - @number("y") <= 5
+    and @get("text-anchor") == "middle"
+}

@@ -2,9 +2,10 @@
 // way, sharing nothing with the program's facts, chains or solver.
 import ./chronicle { Seed, compose }
 import ./key
-import ./printed { black, find_line, groups, read, texts }
+import ./printed { black, blanks_in, find_line, groups, read, texts }
 import ./puzzle { Grade }
 import ./sheet
+import ./start
 
 // Says that `later` is at most `most` years after `earlier`. A date is named by its clause.
 pub data Limit { earlier: Text, later: Text, most: Int }
@@ -341,4 +342,63 @@ test "each line of a chain follows from the line above and the scrap that it quo
 
     expect checked >= 2
   }
+}
+
+// Whether up to `count` of the scraps are enough to contradict what's assumed.
+fn can_expose(assumed: [Limit], scraps: [List<Limit>], count: Int) -> Bool {
+  if deduce(assumed) is none { return true }
+  if count == 0 { return false }
+  for at, scrap in scraps {
+    if can_expose(assumed + scrap, scraps[at + 1..], count - 1) { return true }
+  }
+
+  false
+}
+
+fn Reading.is_spoiled_by(self, trusted: [Limit], culprit: Str, grade: Grade) -> Bool {
+  assumed = @given + trusted + @scraps[culprit]
+  other_scraps = match grade {
+    :easy => 0
+    :medium => 1
+    :hard => 2
+  }
+
+  deduce(assumed + @experience) is none
+    or can_expose(assumed + @common_sense, @scraps.values(), other_scraps)
+}
+
+fn check_start(seed: Seed, grade: Grade) {
+  made = compose(seed, grade)
+  page = sheet.draw(made.realm, made.scraps, made.reference(), start.choose(made.puzzle))
+  (reading, key_page) = (read_sheet(page), key.draw(made))
+  culprit = find_line(key_page, "The mistake is scrap *.")[0]
+  rows = groups(key_page, "subject").map(row => texts(row))
+  dates = rows.flat_map(row => dates_of(row[0]))
+  years = rows.flat_map(row => copy row[1..])
+
+  first_then_backwards = List.filled_by(dates.size, at => (dates.size - at) % dates.size)
+  filled = first_then_backwards.first_where(at => {
+    year = number(years[at])
+    not reading.is_spoiled_by(apart(year_zero, dates[at], year, year), culprit, grade)
+  })
+
+  expect blanks_in(page)
+    == List<Text>.filled_by(years.size, at => if at == filled { years[at] } else { "" })
+}
+
+test "the key's year is in the first blank, or else the last that doesn't spoil the puzzle" (
+  seed: Seed,
+  grade: Grade,
+) {
+  check_start(seed, grade)
+}
+
+test "that's so of the first 200 sheets of each grade" {
+  (grade, first) = (each(Grade.all), each(0..4) * 50)
+  for seed in first..first + 50 { check_start(seed, grade) }
+}
+
+test "every blank would spoil a sheet that has no start" {
+  check_start(5712, :easy)
+  for seed in [102, 672, 944] { check_start(seed, :hard) }
 }

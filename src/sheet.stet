@@ -5,6 +5,7 @@ import ./chronicle { Scrap }
 import ./dice { pick }
 import ./kingdom { Kingdom, Subject }
 import ./nameplate
+import ./start { Start }
 import ./svg { Pen, center, faded, margin, red, right }
 import ./wording { capitalized }
 
@@ -18,22 +19,28 @@ const blanks_top = 936
 
 const body = Pen { size: 14 }
 
-pub fn draw(realm: Kingdom, scraps: [Scrap], reference: Str) -> Text {
-  page(realm, scraps, reference, "").xml()
+pub fn draw(realm: Kingdom, scraps: [Scrap], reference: Str, start: Start? = none) -> Text {
+  page(realm, scraps, reference, start, "").xml()
 }
 
-pub fn draw_for(name: Str, realm: Kingdom, scraps: [Scrap], reference: Str) -> Html {
-  page(realm, scraps, reference, nameplate.draw(margin + 42, 1093, name))
+pub fn draw_for(
+  name: Str,
+  realm: Kingdom,
+  scraps: [Scrap],
+  reference: Str,
+  start: Start? = none,
+) -> Html {
+  page(realm, scraps, reference, start, nameplate.draw(margin + 42, 1093, name))
 }
 
-fn page(realm: Kingdom, scraps: [Scrap], reference: Str, name: Html) -> Html {
+fn page(realm: Kingdom, scraps: [Scrap], reference: Str, start: Start?, name: Html) -> Html {
   task = "A historian copied out these {scraps.size} scraps, and made one mistake. They cannot all be true, but take away the right one and the rest agree. Which is it? Look for chains of scraps whose dates clash. The mistake is in every one."
   svg.page("The Historian’s One Mistake: {reference}", [
     heading("The Historian’s One Mistake", realm),
     svg.paragraph(margin, 120, body.wrap(task, right - margin), body),
     draw_certainties(realm),
     draw_scraps(scraps),
-    draw_blanks(realm),
+    draw_blanks(realm, start),
     draw_answer_line(),
     name,
     footer(reference),
@@ -156,18 +163,30 @@ fn tear(edit rng: random.Rng, length: Int) -> Map<Int, Int> {
 }
 
 // Draws a place to write each date, in an order that says nothing about when it was.
-fn draw_blanks(realm: Kingdom) -> Html {
+fn draw_blanks(realm: Kingdom, start: Start?) -> Html {
   prompt = "Once you have found it, the other scraps will give you every one of these years."
   var parts: List<Html> = [svg.text(margin, blanks_top - 8, prompt, Pen { ..body, face: :italic })]
+  if start is not none {
+    assurance = "One year is filled in. You may trust it."
+    parts.push(svg.text(right, blanks_top - 8, assurance, Pen {
+      ..body,
+      face: :bold,
+      anchor: :end,
+    }))
+  }
+
+  // A change of ruler has two blanks, and only the first is filled in.
+  started = realm.subjects.find_where(it => it.first == start?.date or it.last == start?.date)
   for at, subject in realm.subjects {
     x = margin + at % columns * (column_width + gutter)
-    parts.push(draw_blank(subject, x, blanks_top + 22 + at / columns * 30))
+    y = blanks_top + 22 + at / columns * 30
+    parts.push(draw_blank(subject, x, y, if at == started { start } else { none }))
   }
 
   Html.join(parts)
 }
 
-fn draw_blank(subject: Subject, x: Int, y: Int) -> Html {
+fn draw_blank(subject: Subject, x: Int, y: Int, start: Start?) -> Html {
   end = x + column_width - 10
   var parts: List<Html> = [
     svg.text(x, y, capitalized(subject.name), Pen { size: 13 }),
@@ -176,6 +195,15 @@ fn draw_blank(subject: Subject, x: Int, y: Int) -> Html {
   if subject.first != subject.last {
     parts.push(svg.line(end - 96, y + 2, end - 58, y + 2, faded))
     parts.push(svg.text(end - 48, y, "to", Pen { size: 13, color: faded, anchor: :middle }))
+  }
+
+  if start is some(given) {
+    middle = if given.date == subject.last { end - 19 } else { end - 77 }
+    parts.push(svg.text(middle, y - 2, "{given.year}", Pen {
+      size: 16,
+      face: :bold,
+      anchor: :middle,
+    }))
   }
 
   Html.join(parts)
