@@ -86,5 +86,5 @@
 - If the first blank would break rule 3 or 6, `--start` fills in the last one that doesn't. Where that
   year is both a death and the next crowning, only the death is filled in.
 - A year that's filled in isn't a scrap, so under rule 11 a true scrap may give the same year.
-- A sheet that can have no start is named on standard error, once it's printed or saved. The exit
-  code and standard output are as usual.
+- A sheet that can have no start is named on standard error, by its grade and number. The exit code
+  and standard output are as usual.

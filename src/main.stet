@@ -8,6 +8,7 @@ import ./key
 import ./puzzle { Grade }
 import ./roster
 import ./sheet
+import ./start { Start }
 
 // Any other way to print ends the program with a code of its own if the output is lost. The two
 // functions of cli are only left to report a wrong command line, which goes to standard error.
@@ -24,16 +25,19 @@ type Command =
 data Choice {
   seed: Seed,              // the puzzle's number
   grade: Grade = :medium,  // how hard it is
+  start: Bool,             // fill in one year on the sheet, and leave the key as it is
 }
 
 data SaveChoice {
   seed: Seed?,             // the puzzle's number, which is random if it's left out
   grade: Grade = :medium,  // how hard it is
+  start: Bool,             // fill in one year on the sheet, and leave the key as it is
 }
 
 data ClassChoice {
   seed: Seed?,             // the first pupil's number, which is random if it's left out
   grade: Grade = :medium,  // how hard it is, for a pupil with no grade in the list
+  start: Bool,             // fill in one year on each sheet
 }
 
 Command is cli.Cli
@@ -44,16 +48,33 @@ ClassChoice is cli.Cli { seed as "-s --seed N", grade as "-g --grade" }
 // A random puzzle's number is short enough to copy from a printed sheet.
 const random_seeds = 1_000_000
 
-fn sheet_of(made: Chronicle) -> Text { sheet.draw(made.realm, made.scraps, made.reference()) }
+// The teacher is told if a start is wanted and the puzzle can't have one.
+fn start_for(made: Chronicle, wants_start: Bool) -> Start? {
+  claim result == if wants_start { start.choose(made.puzzle) } else { none }
+
+  if not wants_start { return none }
+  chosen = start.choose(made.puzzle)
+  if chosen is none {
+    Log.line(
+      "historian: {made.puzzle.draft.grade.name} no. {made.seed} has no year filled in, since any would give too much away"
+    )
+  }
+
+  chosen
+}
+
+fn sheet_of(made: Chronicle, wants_start: Bool) -> Text {
+  sheet.draw(made.realm, made.scraps, made.reference(), start_for(made, wants_start))
+}
 
 // The files are named for the puzzle, so a sheet never sits beside another puzzle's key. The key
 // comes first, so that a failure leaves no sheet without one. The report comes last, so that losing
 // it costs no page.
-fn save(folder: Path, seed: Seed, grade: Grade) {
+fn save(folder: Path, seed: Seed, grade: Grade, wants_start: Bool) {
   made = chronicle.compose(seed, grade)
   io.make_folders(folder)
   var report = ""
-  for (part, page) in [("key", key.draw(made)), ("sheet", sheet_of(made))] {
+  for (part, page) in [("key", key.draw(made)), ("sheet", sheet_of(made, wants_start))] {
     name = "{grade.name}-{seed}-{part}.svg"
     io.save("{folder}/{name}", page)
     report.add("saved {name}\n")
@@ -70,11 +91,12 @@ fn read_pupils(list: Path, usual: Grade) -> List<roster.Pupil> {
   roster.read(bytes, usual)
 }
 
-fn class_files(seats: [Seat], seed: Seed) -> List<(Text, Text)> {
+fn class_files(seats: [Seat], seed: Seed, wants_start: Bool) -> List<(Text, Text)> {
   reference = "class no. {seed}"
   keys = seats.map(seat => key.draw_for(seat.name, seat.made))
   sheets = seats.map(seat => {
-    sheet.draw_for(seat.name, seat.made.realm, seat.made.scraps, seat.made.reference())
+    chosen = start_for(seat.made, wants_start)
+    sheet.draw_for(seat.name, seat.made.realm, seat.made.scraps, seat.made.reference(), chosen)
   })
 
   [
@@ -94,7 +116,7 @@ fn remove_to_replace(path: Path) {
 
 // Another list gives the same names to other puzzles. So earlier sheets go first and the new ones
 // come last, and a failure leaves no sheets beside answers or keys that don't match them.
-fn save_class(folder: Path, list: Path, seed: Seed, usual: Grade) {
+fn save_class(folder: Path, list: Path, seed: Seed, usual: Grade, wants_start: Bool) {
   claim before io.make_folders(_) { read_pupils returned _ }
   claim before io.save(_, _, _) { io.lock returned _ and io.remove returned _ }
 
@@ -104,7 +126,7 @@ fn save_class(folder: Path, list: Path, seed: Seed, usual: Grade) {
     report.add("{seat.name}: {seat.made.puzzle.draft.grade.name} no. {seat.made.seed}\n")
   }
 
-  files = class_files(seats, seed)
+  files = class_files(seats, seed, wants_start)
   io.make_folders(folder)
   _lock = io.lock("{folder}/")
   remove_to_replace("{folder}/{class_file_name(seed, "sheets")}")
@@ -120,14 +142,16 @@ fn save_class(folder: Path, list: Path, seed: Seed, usual: Grade) {
 fn run(command: Command) {
   match command {
     :save(folder, choice) =>
-      save(folder.path(), choice.seed else Random.below(random_seeds), choice.grade)
-    :sheet(choice) => io.write_stdout(sheet_of(chronicle.compose(choice.seed, choice.grade)))
+      save(folder.path(), choice.seed else Random.below(random_seeds), choice.grade, choice.start)
+    :sheet(choice) =>
+      io.write_stdout(sheet_of(chronicle.compose(choice.seed, choice.grade), choice.start))
     :key(choice) => io.write_stdout(key.draw(chronicle.compose(choice.seed, choice.grade)))
     :class(folder, list, choice) => save_class(
       folder.path(),
       list.path(),
       choice.seed else Random.below(random_seeds),
       choice.grade,
+      choice.start,
     )
   }
 }

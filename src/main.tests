@@ -1,7 +1,7 @@
 // These tests run the real main on a simulated machine.
 import file_details
 import server/scenarios { CommandResult, main_host, read_file, run_command, write_file }
-import ./printed { groups, texts }
+import ./printed { blanks_in, groups, texts }
 
 fn with_tool(scene: fn()) {
   scenarios.run(main, autostart: false, files: [("taken", "")], scene)
@@ -132,6 +132,8 @@ test "a wrong command line exits with 2" with scenarios {
       "sheet --seed=-1",
       "sheet --seed 9223372036854775808",
       "sheet -s 1 -g brutal",
+      "sheet --seed 7 --start 613",
+      "sheet --seed 7 --start=613",
     ] {
       outcome = run_command(arguments)
       expect outcome.exit_code == 2 and outcome.stdout == "" and outcome.stderr != ""
@@ -334,5 +336,71 @@ test "two classes that are saved at once don't get mixed" with scenarios {
     write_file("a.txt", "Ada: easy")
     write_file("b.txt", "Ben")
     scenarios.check_concurrent("class set a.txt -s 7", "class set b.txt -s 7")
+  })
+}
+
+// Returns the place and the year of each blank that isn't empty.
+fn filled_in(page: Str) -> List<(Int, Text)> {
+  var found = List<(Int, Text)>()
+  for at, year in blanks_in(page) {
+    if year != "" { found.push((at, year)) }
+  }
+
+  found
+}
+
+test "--start fills in one blank of a saved or printed sheet, and leaves its key alone"
+    with scenarios {
+  (options, name, blank, year) = each(
+    ("--seed 2 --grade easy --start", "easy-2", 0, "848"),
+    ("--start --seed 7", "medium-7", 0, "613"),
+    ("-s 22 --start -g hard", "hard-22", 0, "615"),
+    ("-s 58 -g hard --start", "hard-58", 9, "467"),
+  )
+  with_tool(() => {
+    expect run_command("save puzzles {options}")
+      == CommandResult { stdout: "saved {name}-key.svg\nsaved {name}-sheet.svg\n" }
+    page = run_command("sheet {options}").stdout
+    expect read_file("puzzles/{name}-sheet.svg") == page
+    expect filled_in(page) == [(blank, Text(year))]
+
+    plain_key = run_command("key {options.replace("--start", "")}")
+    expect read_file("puzzles/{name}-key.svg") == plain_key.stdout
+    expect run_command("key {options}") == plain_key
+  })
+}
+
+test "--start fills in a year for each pupil, and changes nothing else of a class" with scenarios {
+  list = "Ada: easy\n\tBen\nCleo: hard\n"
+  pupils = [("Ada", "easy", 97), ("Ben", "medium", 1097), ("Cleo", "hard", 3097)]
+  report = report_of(97, ["Ada: easy no. 97", "Ben: medium no. 1097", "Cleo: hard no. 3097"])
+  with_tool(() => {
+    expect run_class(list, "--seed 97") == report
+    plain = (class_file(97, "answers"), class_file(97, "keys"))
+    expect run_class(list, "--seed 97 --start") == report
+    expect (class_file(97, "answers"), class_file(97, "keys")) == plain
+
+    sheets = pages_in(class_file(97, "sheets") else panic("there are no sheets"))
+    expect sheets == pages_by_hand("sheet --start", pupils)
+    expect sheets.split_text("<svg ").list()[1..].map(page => filled_in(page))
+      == [[(0, "769")], [(0, "742")], [(0, "473")]]
+
+    outcome = run_class("Ada\n\tHard\n", "--seed 97 --start")
+    expect outcome.exit_code == 2 and outcome.stdout == "" and outcome.stderr.contains("line 2")
+  })
+}
+
+test "a sheet that can have no start is left as it is, and the teacher is told" with scenarios {
+  command = each("sheet", "save set", "class set pupils.txt") + " -s 102 -g hard"
+  files = ["set/hard-102-sheet.svg", "set/class-102-sheets.html"]
+  notice = "historian: hard no. 102 has no year filled in, since any would give too much away\n"
+  with_tool(() => {
+    write_file("pupils.txt", "Ada")
+    plain = run_command(command)
+    saved = files.map(file => read_file(file))
+    expect plain.stderr == ""
+    expect run_command("{command} --start")
+      == CommandResult { stdout: plain.stdout, stderr: notice }
+    expect files.map(file => read_file(file)) == saved
   })
 }
