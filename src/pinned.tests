@@ -6,6 +6,7 @@ import ./chronicle { Seed, compose }
 import ./dealer
 import ./puzzle { Grade }
 import ./roster { Pupil }
+import ./start
 
 // Returns all that an old sheet and a new key have to agree on. Sources, asides and the choice of
 // chains are left out, since they're each on only one of the pages.
@@ -174,4 +175,18 @@ test fingerprint_of_class {
   7                         => "1e078551263c1cf4"
   999_999                   => "f4b4000b381838f3"
   Int.max_value() - 100_000 => "9452e61c4a57a8c0"
+}
+
+fn fingerprint_of_starts(grade: Grade) -> Text {
+  starts = seeds_from(0, 2000).map(seed => {
+    start.choose(compose(seed, grade).puzzle).map(it => "{it.date} {it.year}") else "none"
+  })
+
+  codec.hex(sha256.sha256(starts.join("\n"))[..8])
+}
+
+test fingerprint_of_starts {
+  :easy   => "3e2216c473c98410"
+  :medium => "2ff7facc9ad5f77e"
+  :hard   => "4efce7d9fb001ef2"
 }
