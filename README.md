@@ -59,6 +59,24 @@ If the list is wrong or can't be read, it exits with 2, names the first bad line
 and saves nothing. If it can't write, it may leave no sheets for that seed, but never ones that
 don't match the answers and the keys.
 
+## A year to start them off
+Add `--start` to `sheet`, `save` or `class`, and each sheet has one blank filled in with its right
+year, and says that it may be trusted:
+
+    ./historian save puzzles --seed 7 --start       # King Aldric's first blank has 613
+    ./historian class puzzles pupils.txt --start
+
+Nothing else changes, and the same seed and grade always get the same start. `key` accepts `--start`
+and ignores it.
+
+It's normally the first blank, the year in which the first ruler was crowned. But on about 1 easy or
+medium sheet in 10, and 1 hard sheet in 6, that year would give the false scrap away, or show a
+contradiction with fewer scraps than the grade promises. Then it's the last blank that does neither.
+
+On about 1 hard sheet in 750, and very rarely at another grade, no blank will do. That sheet has no
+year filled in, and a line on standard error gives its grade and number. The exit code is still 0.
+If every pupil must have a start, use another seed.
+
 ## What's proved, and what's tested
 
 ### Checked on every run, by checks that are proved
@@ -80,6 +98,11 @@ The check (src/puzzle.stet) is **proved** to pass only a puzzle in which, in who
 
 The clashes and the years don't need a pupil to assume that things end after they begin, and the
 statements that agree still do for a pupil who assumes it.
+
+A year for `--start` is chosen only if the puzzle passes that check again with the year taken on trust
+(src/start.stet). It's **proved** that a chosen year is the one on the key's timeline, and that even
+with that year, the false statement by itself still fits the norms, any two statements can still be
+true together above the easy grade, and any three at the hard grade.
 
 A chain's reasoning is checked in the same way whenever a key is drawn (src/reckoning.stet). That
 check is **proved** to pass only if each line follows from the scrap that it quotes and the line
@@ -127,6 +150,11 @@ The proofs stop at statements and years. They don't cover the English or the dra
   New Roman or a font of the same widths (src/legibility.tests).
 - That a page prints whole on one piece of A4 or Letter. Only Chromium is tried (test/print.py, which
   needs Python, and is skipped if there's no Chromium).
+- That a start is written on the right blank and changes nothing else, and that it moves from the
+  first blank, or is left out, only when it must. The simulated pupil works that out for itself.
+  Starts are pinned for 2,000 seeds of each grade.
+- That the blank which is filled in doesn't pick out a false calendar year. A start that has moved is
+  still a slight hint, which NOTES.md describes.
 - That a class's list is read as it should be, that the later numbers are the ones that NOTES.md's
   rule 15 gives, and that different numbers make different puzzles. Three classes of 200 are pinned.
 - That a class's sheets and keys are those of `sheet` and `key` with just a name added, and that its
