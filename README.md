@@ -93,34 +93,42 @@ The check (src/puzzle.stet) is **proved** to pass only a puzzle in which, in who
 - Above the easy grade, any two statements can be true together, and at the hard grade any three.
 - Above the easy grade, no two statements compare the same two dates. "During" compares its date
   with both ends of the span. Where two easy statements do, neither puts them in the same year.
-- The false statement, by itself, fits some timeline that keeps the kingdom's norms, which are the
-  limits that every kingdom keeps.
+- Read by itself, the false statement could be true within the norms. Those are the limits that every
+  kingdom keeps, such as how long a reign can last.
 
-The clashes and the years don't need a pupil to assume that things end after they begin, and the
-statements that agree still do for a pupil who assumes it.
+The answer and the years are the same whether or not a pupil assumes that things end after they begin.
 
-A year for `--start` is chosen only if the puzzle passes that check again with the year taken on trust
-(src/start.stet). It's **proved** that a chosen year is the one on the key's timeline, and that even
-with that year, the false statement by itself still fits the norms, any two statements can still be
-true together above the easy grade, and any three at the hard grade.
+With `--start`, the puzzle is checked again with the filled-in year taken on trust (src/start.stet).
+It's **proved** that:
 
-A chain's reasoning is checked in the same way whenever a key is drawn (src/reckoning.stet). That
-check is **proved** to pass only if each line follows from the scrap that it quotes and the line
-above, apart from a first line that supposes a year, and if the conclusion takes two of the lines
-that can't both be right about one date. If a year is supposed, the lines would follow just as well
-from any other, so the clash isn't the fault of that year.
+- The year is the one on the key's timeline.
+- Even with that year, the false statement by itself could be true within the norms.
+- Even with that year, any two statements can be true together above the easy grade, and any three at
+  the hard grade.
 
-It's also **proved** that a chain's lines quote only that chain's statements, that a puzzle is
-checked against the years and rules of its own chronicle's kingdom, and that there's one scrap for each
-checked statement, worded from it. Making a puzzle is **proved** never to call the random library's
-`between`, `chance` or `choice`, whose results may change with a release of Stet.
+That covers what the year says, but not which blank it's in. When it isn't in the first blank, that's
+a clue, and on some sheets it gives the mistake away. REVIEWS.md has examples.
+
+Whenever a key is drawn, the reasoning of each chain is checked too, and the program would stop if it
+failed (src/reckoning.stet). That check is **proved** to pass only if:
+
+- Each line follows from the scrap that it quotes and the line above.
+- The first line may suppose a year instead, but then any other year would lead to the clash too.
+- The conclusion names two of the lines, which can't both be right about one date.
+
+### Proved of every puzzle
+- A chain's lines quote only that chain's statements.
+- A puzzle is checked against its own kingdom's years and rules.
+- There's one scrap for each checked statement, worded from it.
+- Making a puzzle never calls the random library's `between`, `chance` or `choice`, whose results may
+  change with a release of Stet. That a seed keeps its puzzle is only tested.
 
 ### Proved of a class
 - Each pupil is dealt the puzzle of their grade and number, in the list's order, and the first number
   is the seed (src/dealer.stet).
 - No two pupils have the same number, and no two within two places have the same letter as their
   answer.
-- A list is accepted only if it gives 1 to 200 pupils, and the folder isn't made until it has been.
+- A list is accepted only if it gives 1 to 200 pupils, and no folder is made for a list that's refused.
 
 ### Only tested
 The proofs stop at statements and years. They don't cover the English or the drawing, and they take
@@ -153,8 +161,8 @@ The proofs stop at statements and years. They don't cover the English or the dra
 - That a start is written on the right blank and changes nothing else, and that it moves from the
   first blank, or is left out, only when it must. The simulated pupil works that out for itself.
   Starts are pinned for 2,000 seeds of each grade.
-- That the blank which is filled in doesn't pick out a false calendar year. A start that has moved is
-  still a slight hint, which NOTES.md describes.
+- That the blank which is filled in doesn't reliably tell which event has a false calendar year. No
+  test looks for the other ways in which it can give the mistake away.
 - That a class's list is read as it should be, that the later numbers are the ones that NOTES.md's
   rule 15 gives, and that different numbers make different puzzles. Three classes of 200 are pinned.
 - That a class's sheets and keys are those of `sheet` and `key` with just a name added, and that its
