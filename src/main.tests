@@ -404,3 +404,34 @@ test "a sheet that can have no start is left as it is, and the teacher is told" 
     expect files.map(file => read_file(file)) == saved
   })
 }
+
+fn warning_about(puzzle_name: Str) -> Text {
+  "historian: {puzzle_name} is weak, since its scraps hint at the answer\n"
+}
+
+test "a number with a hinting pair can be asked for, but only key is silent about it"
+    with scenarios {
+  seed = each(14, 371)
+  made = chronicle.compose(seed, :medium)
+  (page, key_page) = (sheet.draw(made.realm, made.scraps, made.reference()), key.draw(made))
+  (name, warning) = ("medium-{seed}", warning_about("medium no. {seed}"))
+  with_tool(() => {
+    expect run_command("save puzzles --seed {seed} --grade medium")
+      == CommandResult { stdout: "saved {name}-key.svg\nsaved {name}-sheet.svg\n", stderr: warning }
+    expect read_file("puzzles/{name}-sheet.svg") == page
+    expect read_file("puzzles/{name}-key.svg") == key_page
+    expect run_command("sheet -s {seed}") == CommandResult { stdout: page, stderr: warning }
+    expect run_command("key -s {seed}") == CommandResult { stdout: key_page }
+
+    started = run_command("sheet -s {seed} --start")
+    expect started.stderr == warning and filled_in(started.stdout).map(it => it.0) == [0]
+  })
+}
+
+test "class passes over a number with a hinting pair, even the seed, and says nothing"
+    with scenarios {
+  seed = each(14, 371)
+  with_tool(() => {
+    expect run_class("Ada", "-s {seed}") == report_of(seed, ["Ada: medium no. {seed + 1000}"])
+  })
+}
