@@ -1,5 +1,6 @@
 import ./key
 import ./printed { find_line }
+import ./pupil
 
 fn pupils_of(grades: [Grade]) -> List<Pupil> { grades.map(grade => Pupil { name: "Sam", grade }) }
 
@@ -23,7 +24,7 @@ fn letter_on_key(number: Seed, grade: Grade) -> Text {
   find_line(key.draw(chronicle.compose(number, grade)), "The mistake is scrap *.")[0]
 }
 
-// Follows the ticket's words, as a teacher could with the key command.
+// Follows the ticket's words, as a teacher could with the sheet and key commands.
 fn numbers_by_hand(grades: [Grade], seed: Seed) -> List<Seed> {
   var found = List<Seed>(), letters = List<Text>(), number = i128(seed)
   for at, grade in grades {
@@ -32,6 +33,7 @@ fn numbers_by_hand(grades: [Grade], seed: Seed) -> List<Seed> {
       number = (number + 1000) % size
       letter = letter_on_key(candidate, grade)
       if letters.get(at - 1) == letter or letters.get(at - 2) == letter { continue }
+      if pupil.finds_weak(candidate, grade) { continue }
       found.push(candidate)
       letters.push(letter)
       break

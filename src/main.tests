@@ -2,6 +2,7 @@
 import file_details
 import server/scenarios { CommandResult, main_host, read_file, run_command, write_file }
 import ./printed { blanks_in, groups, texts }
+import ./pupil
 
 fn with_tool(scene: fn()) {
   scenarios.run(main, autostart: false, files: [("taken", "")], scene)
@@ -433,5 +434,28 @@ test "class passes over a number with a hinting pair, even the seed, and says no
   seed = each(14, 371)
   with_tool(() => {
     expect run_class("Ada", "-s {seed}") == report_of(seed, ["Ada: medium no. {seed + 1000}"])
+  })
+}
+
+test "no number that save picks is one that the pupil finds weak" with scenarios {
+  (grade, option) = (each(Grade.all), each("", "--start"))
+  with_tool(() => {
+    for _ in 0..100 {
+      outcome = run_command("save out -g {grade.name} {option}")
+      seed = outcome.stdout.split('-').list()[1].to_int() else panic("nothing was saved")
+      expect not pupil.finds_weak(seed, grade)
+      expect outcome.stderr == ""
+    }
+  })
+}
+
+test "sheet warns of just the numbers in which the pupil sees a hinting pair" with scenarios {
+  (grade, first) = (each(Grade.all), each(0..4) * 50)
+  with_tool(() => {
+    for seed in first..first + 50 {
+      warning = warning_about("{grade.name} no. {seed}")
+      expect run_command("sheet -s {seed} -g {grade.name}").stderr
+        == if pupil.sees_hinting_pair(seed, grade) { warning } else { "" }
+    }
   })
 }

@@ -127,6 +127,7 @@ fn Deductions.year(self, date: Str) -> Int? {
 }
 
 pub data Reading {
+  rulers: List<Text>,
   scraps: Map<Text, List<Limit>>,  // By letter.
   given: List<Limit>,              // What the sheet says to trust.
   common_sense: List<Limit>,
@@ -140,7 +141,7 @@ fn read_sheet(page: Str) -> Reading {
 
   var given = List<Limit>(), common_sense = List<Limit>(), experience = List<Limit>()
   names = find_line(page, "The rulers were *.")[0].lower_ascii()
-  rulers = names.split_text(", then ").list()
+  rulers = names.split_text(", then ").map(name => Text(name))
   for at in 1..rulers.size {
     given += apart("{rulers[at - 1]} died", "{rulers[at]} was crowned", 0, 0)
   }
@@ -158,7 +159,7 @@ fn read_sheet(page: Str) -> Reading {
     }
   }
 
-  Reading { scraps, given, common_sense, experience }
+  Reading { rulers, scraps, given, common_sense, experience }
 }
 
 fn Reading.believing(self, letters: [Text], has_sense: Bool) -> Deductions? {
@@ -246,6 +247,28 @@ test "two scraps on an easy sheet compare the same two dates, and none do on a h
     }
   }
 }
+
+// Whether one scrap puts something during a reign, and the other hints that it's the wrong reign.
+fn Reading.is_hinting_pair(self, ours: [Limit], theirs: [Limit]) -> Bool {
+  thing = ours[0].later
+  at = @rulers.find_where(ruler => ours == within(thing, "reign", ruler)) else return false
+  (a, b) = (theirs[0].earlier, theirs[0].later)
+  if theirs == apart(a, b, 1, unlimited) {
+    if a == thing and @rulers[at + 1..].any(it => @is_same_date(b, "{it} died")) { return true }
+    if b == thing and @rulers[..at].any(it => @is_same_date(a, "{it} was crowned")) { return true }
+  }
+
+  deduce(@given + @experience + ours + theirs) is none
+}
+
+pub fn sees_hinting_pair(seed: Seed, grade: Grade) -> Bool {
+  if grade == :easy { return false }
+  (reading, _) = pages(seed, grade)
+  scraps = reading.scraps.values()
+  scraps.any(ours => scraps.any(theirs => reading.is_hinting_pair(ours, theirs)))
+}
+
+pub fn finds_weak(seed: Seed, grade: Grade) -> Bool { sees_hinting_pair(seed, grade) }
 
 const events: Map<Text, Text> = Map.of_pairs([
   ("the flood", "the great flood came"),
