@@ -19,10 +19,10 @@
 4. The key is right: its timeline fits every scrap but the false one, and its two chains really
    clash and share only that scrap. Its pictures show the same years as its words.
 5. A scrap's words mean, in whole years, just what the program reasoned with.
-6. The sheet doesn't give the answer away, and everything on it can be read. Read by itself, with
-   the order of the rulers and any year that's filled in, the false scrap is one that could have been
-   true on another sheet. How early or late a calendar year is doesn't count, but how far it is from
-   a year that's filled in does.
+6. The sheet doesn't give the answer away, unless its number is weak (rule 20), and everything on it
+   can be read. Read by itself, with the order of the rulers and any year that's filled in, the false
+   scrap is one that could have been true on another sheet. How early or late a calendar year is
+   doesn't count, but how far it is from a year that's filled in does.
 7. The same seed and grade give the same puzzle in every later version, so a key always matches a
    sheet that was printed earlier. That covers the kingdom, the scraps' letters and sentences, the
    answer and the years. Sources, remarks, layout and the key's choice of chains may change. The
@@ -43,8 +43,9 @@
     the name, the sheet and the key are just what `sheet` and `key` give, with `--start` if the class
     had it.
 15. The same list, seed and grade deal the same puzzles in every later version. The first pupil's
-    number is the seed. Each later one's is 1000 more than the last, or as many thousands more as it
-    takes to keep rule 13's letters apart. After the highest number comes 0.
+    number is the seed, and each later one's is 1000 more than the last. It goes up by 1000 more for
+    as long as it's weak at the pupil's grade, or has a letter that rule 13 forbids. After the highest
+    number comes 0.
 16. A class's sheets file gives no answer away, even in its source, and every page of its three files
     can be read, whatever the names.
 17. A failure never leaves a class's sheets, even an earlier run's, beside answers or keys of the
@@ -52,6 +53,13 @@
 18. A year that's filled in is the one that the key gives for that blank. The same seed and grade
     always get the same start.
 19. Apart from that year and the words about it, a sheet is the same with `--start` as without.
+20. The program never picks or deals a weak number. A number is weak at a grade if its sheet has a
+    hinting pair (rule 21).
+21. Only a sheet above easy can have a hinting pair. It's a "during the reign of" scrap and one of
+    these, whichever scrap is false:
+    - a plain "before" or "after" that puts the same thing before a later ruler's death, or after an
+      earlier ruler's crowning. A death and the next crowning are one date.
+    - a scrap with which it can't fit the limits on a kingdom, below.
 
 ## Other rules that a user would notice
 - "During" includes the first year and the last. "Before" and "after" never mean in the same year.
@@ -68,7 +76,8 @@
 - A page shrinks evenly to fit US Letter. On the screen it's the size of A4, whatever the window's.
 - A scrap's source and its remark in italics are only for color, and are no clue.
 - The same seed gives unrelated puzzles at different grades.
-- A seed is a whole number from 0 to 2^63 - 1. A random one is below a million.
+- A seed is a whole number from 0 to 2^63 - 1. A random one is below a million. For a class, it
+  isn't weak at the first pupil's grade, so it's that pupil's number.
 - `save` makes its folder if it's missing, and replaces files of the same name. It saves the key
   first, so a failure leaves no new sheet without one. It names the files once both are saved, and
   keeps them even if it can't print that.

@@ -125,7 +125,7 @@ failed (src/reckoning.stet). That check is **proved** to pass only if:
 
 ### Proved of a class
 - Each pupil is dealt the puzzle of their grade and number, in the list's order, and the first number
-  is the seed (src/dealer.stet).
+  is the seed, unless that's weak (src/dealer.stet).
 - No two pupils have the same number, and no two within two places have the same letter as their
   answer.
 - A list is accepted only if it gives 1 to 200 pupils, and no folder is made for a list that's refused.

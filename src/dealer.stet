@@ -2,6 +2,7 @@
 import ./chronicle { Chronicle, Seed }
 import ./puzzle { Grade }
 import ./roster { Pupil }
+import ./weakness { is_weak }
 
 // A pupil's sheet, key and answers are all drawn from this one chronicle.
 pub data Seat { name: Text, made: Chronicle }
@@ -19,7 +20,11 @@ pub fn deal(pupils: [Pupil], seed: Seed) -> List<Seat> {
       and seat.made == chronicle.compose(seat.made.seed, pupils[at].grade)
   }
 
-  claim if result.first() is some(first) { first.made.seed == seed }
+  // No number is weak, and the first is the seed unless that is.
+  claim every seat in result { not is_weak(seat.made) }
+  claim if result.first() is some(first) {
+    first.made.seed == seed or is_weak(chronicle.compose(seed, pupils[0].grade))
+  }
 
   // Nobody shares a number, or has the same answer as a pupil within two places.
   claim every at, seat in result {
@@ -30,7 +35,12 @@ pub fn deal(pupils: [Pupil], seed: Seed) -> List<Seat> {
   }
 
   var seats = List<Seat>()
-  for pupil in pupils {
+  for at, pupil in pupils {
+    invariant seats.size == at
+      and if seats.first() is some(first) {
+        first.made.seed == seed or is_weak(chronicle.compose(seed, pupils[0].grade))
+      }
+
     start = if seats.last() is some(previous) { number_after(previous.made.seed) } else { seed }
     seats.push(Seat { name: pupil.name, made: first_to_suit(seats, start, pupil.grade) })
   }
@@ -39,6 +49,10 @@ pub fn deal(pupils: [Pupil], seed: Seed) -> List<Seat> {
 }
 
 fn first_to_suit(earlier: [Seat], start: Seed, grade: Grade) -> Chronicle {
+  claim if earlier.is_empty() {
+    result.seed == start or is_weak(chronicle.compose(start, grade))
+  }
+
   var number = start
   loop {
     made = chronicle.compose(number, grade)
@@ -51,6 +65,7 @@ fn suits(made: Chronicle, earlier: [Seat]) -> Bool {
   // A number could only come round again after 2^60 strides, but this spares the proof that limit.
   earlier.all(seat => seat.made.seed != made.seed)
     and earlier.last_items(2).all(seat => seat.made.mistake().letter != made.mistake().letter)
+    and not is_weak(made)
 }
 
 // After the highest number comes 0.

@@ -9,10 +9,14 @@ import ./puzzle { Grade }
 import ./roster
 import ./sheet
 import ./start { Start }
+import ./weakness
 
 // Any other way to print ends the program with a code of its own if the output is lost. The two
 // functions of cli are only left to report a wrong command line, which goes to standard error.
 claim never uses Console except [io.write_stdout, cli.read, cli.report]
+
+// Any other way to pick a number could pick a weak one. A lock only picks how long to wait.
+claim never uses Random except [random_seed, io.lock]
 
 // Makes chronology puzzles in which just one scrap of a chronicle can be the mistake.
 type Command =
@@ -35,7 +39,7 @@ data SaveChoice {
 }
 
 data ClassChoice {
-  seed: Seed?,             // the first pupil's number, which is random if it's left out
+  seed: Seed?,             // the number to deal from, which is random if it's left out
   grade: Grade = :medium,  // how hard it is, for a pupil with no grade in the list
   start: Bool,             // fill in one year on each sheet
 }
@@ -48,6 +52,19 @@ ClassChoice is cli.Cli { seed as "-s --seed N", grade as "-g --grade" }
 // A random puzzle's number is short enough to copy from a printed sheet.
 const random_seeds = 1_000_000
 
+fn random_seed(grade: Grade) -> Seed {
+  claim not weakness.is_weak(chronicle.compose(result, grade))
+
+  loop {
+    seed = Random.below(random_seeds)
+    if not weakness.is_weak(chronicle.compose(seed, grade)) { return seed }
+  }
+}
+
+fn warn_about(made: Chronicle, fault: LogLine) {
+  Log.line("historian: {made.puzzle.draft.grade.name} no. {made.seed} {fault}")
+}
+
 // The teacher is told if a start is wanted and the puzzle can't have one.
 fn start_for(made: Chronicle, wants_start: Bool) -> Start? {
   claim result == if wants_start { start.choose(made.puzzle) } else { none }
@@ -55,15 +72,17 @@ fn start_for(made: Chronicle, wants_start: Bool) -> Start? {
   if not wants_start { return none }
   chosen = start.choose(made.puzzle)
   if chosen is none {
-    Log.line(
-      "historian: {made.puzzle.draft.grade.name} no. {made.seed} has no year filled in, since any would give too much away"
-    )
+    warn_about(made, "has no year filled in, since any would give too much away")
   }
 
   chosen
 }
 
 fn sheet_of(made: Chronicle, wants_start: Bool) -> Text {
+  if weakness.has_hinting_pair(made) {
+    warn_about(made, "is weak, since its scraps hint at the answer")
+  }
+
   sheet.draw(made.realm, made.scraps, made.reference(), start_for(made, wants_start))
 }
 
@@ -116,11 +135,13 @@ fn remove_to_replace(path: Path) {
 
 // Another list gives the same names to other puzzles. So earlier sheets go first and the new ones
 // come last, and a failure leaves no sheets beside answers or keys that don't match them.
-fn save_class(folder: Path, list: Path, seed: Seed, usual: Grade, wants_start: Bool) {
+fn save_class(folder: Path, list: Path, asked: Seed?, usual: Grade, wants_start: Bool) {
   claim before io.make_folders(_) { read_pupils returned _ }
   claim before io.save(_, _, _) { io.lock returned _ and io.remove returned _ }
 
-  seats = dealer.deal(read_pupils(list, usual), seed)
+  pupils = read_pupils(list, usual)
+  seed = asked else random_seed(pupils[0].grade)
+  seats = dealer.deal(pupils, seed)
   var report = ""
   for seat in seats {
     report.add("{seat.name}: {seat.made.puzzle.draft.grade.name} no. {seat.made.seed}\n")
@@ -142,17 +163,12 @@ fn save_class(folder: Path, list: Path, seed: Seed, usual: Grade, wants_start: B
 fn run(command: Command) {
   match command {
     :save(folder, choice) =>
-      save(folder.path(), choice.seed else Random.below(random_seeds), choice.grade, choice.start)
+      save(folder.path(), choice.seed else random_seed(choice.grade), choice.grade, choice.start)
     :sheet(choice) =>
       io.write_stdout(sheet_of(chronicle.compose(choice.seed, choice.grade), choice.start))
     :key(choice) => io.write_stdout(key.draw(chronicle.compose(choice.seed, choice.grade)))
-    :class(folder, list, choice) => save_class(
-      folder.path(),
-      list.path(),
-      choice.seed else Random.below(random_seeds),
-      choice.grade,
-      choice.start,
-    )
+    :class(folder, list, choice) =>
+      save_class(folder.path(), list.path(), choice.seed, choice.grade, choice.start)
   }
 }
 

@@ -160,18 +160,18 @@ test "class names each pupil's puzzle, and a longer list changes none of them" w
   six: List<Text> = [
     "Ada: medium no. 19",
     "Ben: medium no. 2019",
-    "Cleo: medium no. 3019",
-    "Dev: medium no. 5019",
-    "Esme: medium no. 6019",
-    "Finn: medium no. 7019",
+    "Cleo: medium no. 6019",
+    "Dev: medium no. 7019",
+    "Esme: medium no. 8019",
+    "Finn: medium no. 9019",
   ]
   more: List<Text> = [
-    "Gus: easy no. 8019",
-    "Hana: hard no. 9019",
-    "Ivo: medium no. 10019",
-    "Jun: medium no. 11019",
-    "Kit: medium no. 12019",
-    "Lena: medium no. 13019",
+    "Gus: easy no. 10019",
+    "Hana: hard no. 13019",
+    "Ivo: medium no. 14019",
+    "Jun: medium no. 15019",
+    "Kit: medium no. 16019",
+    "Lena: medium no. 18019",
   ]
   list = "Ada\nBen\nCleo\nDev\nEsme\nFinn\n"
   with_tool(() => {
@@ -456,6 +456,19 @@ test "sheet warns of just the numbers in which the pupil sees a hinting pair" wi
       warning = warning_about("{grade.name} no. {seed}")
       expect run_command("sheet -s {seed} -g {grade.name}").stderr
         == if pupil.sees_hinting_pair(seed, grade) { warning } else { "" }
+    }
+  })
+}
+
+test "a random class's seed isn't weak at the first pupil's grade, so it's their number"
+    with scenarios {
+  with_tool(() => {
+    for _ in 0..40 {
+      outcome = run_class("Ada: medium", "-g easy")
+      number = outcome.stdout.lines()[0].trim_prefix("Ada: medium no. ")
+      seed = number.to_int() else panic("nothing was dealt")
+      expect outcome == report_of(seed, ["Ada: medium no. {seed}"])
+      expect not pupil.finds_weak(seed, :medium)
     }
   })
 }

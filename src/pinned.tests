@@ -172,9 +172,9 @@ fn fingerprint_of_class(seed: Seed) -> Text {
 }
 
 test fingerprint_of_class {
-  7                         => "1e078551263c1cf4"
-  999_999                   => "f4b4000b381838f3"
-  Int.max_value() - 100_000 => "9452e61c4a57a8c0"
+  7                         => "adeabecce99003a4"
+  999_999                   => "1c48d220c4fd7143"
+  Int.max_value() - 100_000 => "7de0630ba2b8aa32"
 }
 
 fn fingerprint_of_starts(grade: Grade) -> Text {
