@@ -472,3 +472,45 @@ test "a random class's seed isn't weak at the first pupil's grade, so it's their
     }
   })
 }
+
+test "a start never moves from the first blank, which would point to the mistake" with scenarios {
+  (grade, seed) = each(("easy", 117), ("easy", 219), ("medium", 347))
+  (name, choice) = ("{grade}-{seed}", "--seed {seed} --grade {grade}")
+  with_tool(() => {
+    outcome = run_command("save puzzles {choice} --start")
+    expect read_file("puzzles/{name}-sheet.svg") == run_command("sheet {choice}").stdout
+    expect outcome.exit_code == 0 and outcome.stderr.contains("{grade} no. {seed} has no year")
+    expect outcome.stdout == "saved {name}-key.svg\nsaved {name}-sheet.svg\n"
+  })
+}
+
+test "every pupil gets a start in the first blank, and the same puzzle without one" with scenarios {
+  (list, seed, grade, dealt) = each(
+    (
+      "Ada\nBen\nCleo: medium\n",
+      117,
+      "easy",
+      ["easy no. 1117", "easy no. 2117", "medium no. 3117"],
+    ),
+    (
+      "Ada\nBen\nCleo: hard\n",
+      14,
+      "medium",
+      ["medium no. 1014", "medium no. 3014", "hard no. 4014"],
+    ),
+    (
+      "Ada\nBen: hard\nCleo\n",
+      371,
+      "medium",
+      ["medium no. 1371", "hard no. 3371", "medium no. 5371"],
+    ),
+  )
+  report = report_of(seed, ["Ada: {dealt[0]}", "Ben: {dealt[1]}", "Cleo: {dealt[2]}"])
+  with_tool(() => {
+    expect run_class(list, "--seed {seed} --grade {grade}") == report
+    expect run_class(list, "--seed {seed} --grade {grade} --start") == report
+    sheets = pages_in(class_file(seed, "sheets") else panic("there are no sheets"))
+    expect sheets.split_text("<svg ").list()[1..].map(page => filled_in(page).map(it => it.0))
+      == [[0], [0], [0]]
+  })
+}
