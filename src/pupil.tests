@@ -268,8 +268,6 @@ pub fn sees_hinting_pair(seed: Seed, grade: Grade) -> Bool {
   scraps.any(ours => scraps.any(theirs => reading.is_hinting_pair(ours, theirs)))
 }
 
-pub fn finds_weak(seed: Seed, grade: Grade) -> Bool { sees_hinting_pair(seed, grade) }
-
 const events: Map<Text, Text> = Map.of_pairs([
   ("the flood", "the great flood came"),
   ("the comet", "the comet was seen"),
@@ -390,26 +388,29 @@ fn Reading.is_spoiled_by(self, trusted: [Limit], culprit: Str, grade: Grade) -> 
     or can_expose(assumed + @common_sense, @scraps.values(), other_scraps)
 }
 
-fn check_start(seed: Seed, grade: Grade) {
-  made = compose(seed, grade)
-  page = sheet.draw(made.realm, made.scraps, made.reference(), start.choose(made.puzzle))
-  (reading, key_page) = (read_sheet(page), key.draw(made))
+// Returns the key's year for the first blank, unless it would spoil the puzzle.
+fn safe_start(seed: Seed, grade: Grade) -> Text? {
+  (reading, key_page) = pages(seed, grade)
   culprit = find_line(key_page, "The mistake is scrap *.")[0]
-  rows = groups(key_page, "subject").map(row => texts(row))
-  dates = rows.flat_map(row => dates_of(row[0]))
-  years = rows.flat_map(row => copy row[1..])
-
-  first_then_backwards = List.filled_by(dates.size, at => (dates.size - at) % dates.size)
-  filled = first_then_backwards.first_where(at => {
-    year = number(years[at])
-    not reading.is_spoiled_by(apart(year_zero, dates[at], year, year), culprit, grade)
-  })
-
-  expect blanks_in(page)
-    == List<Text>.filled_by(years.size, at => if at == filled { years[at] } else { "" })
+  first_row = texts(groups(key_page, "subject")[0])
+  year = number(first_row[1])
+  trusted = apart(year_zero, dates_of(first_row[0])[0], year, year)
+  if reading.is_spoiled_by(trusted, culprit, grade) { none } else { first_row[1] }
 }
 
-test "the key's year is in the first blank, or else the last that doesn't spoil the puzzle" (
+pub fn finds_weak(seed: Seed, grade: Grade) -> Bool {
+  sees_hinting_pair(seed, grade) or safe_start(seed, grade) is none
+}
+
+fn check_start(seed: Seed, grade: Grade) {
+  made = compose(seed, grade)
+  blanks =
+    blanks_in(sheet.draw(made.realm, made.scraps, made.reference(), start.choose(made.puzzle)))
+  expect blanks[0] == (safe_start(seed, grade) else "")
+  expect blanks[1..].all(blank => blank == "")
+}
+
+test "the key's year is in the first blank unless it would spoil the puzzle, and never in another" (
   seed: Seed,
   grade: Grade,
 ) {
@@ -421,7 +422,7 @@ test "that's so of the first 200 sheets of each grade" {
   for seed in first..first + 50 { check_start(seed, grade) }
 }
 
-test "every blank would spoil a sheet that has no start" {
+test "the first blank would spoil a sheet that has no start" {
   check_start(5712, :easy)
   for seed in [102, 672, 944] { check_start(seed, :hard) }
 }

@@ -13,7 +13,7 @@ fn Start.fact(self) -> Fact { :dated(@date, @year) }
 // Returns none if every year would give too much away.
 pub fn choose(fair: Puzzle) -> Start? {
   claim if result is some(start) {
-    start.date != epoch and fair.draft.truth.get(start.date) == start.year
+    start.date == first_crowning and fair.draft.truth.get(start.date) == start.year
   }
 
   claim if result is some(start) { is_no_short_cut(start.fact(), fair.draft) }
