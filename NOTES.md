@@ -1,15 +1,7 @@
 # Notes
 
 ## Open questions about the spec
-- **Is it right that a few sheets get no year from `--start`?** A year that may be trusted is evidence
-  too, so rules 3 and 6 count it, and they outrank the wish for a start. On about 1 hard sheet in 750
-  (such as no. 102), and very rarely at another grade (easy no. 5712), every blank would break one of
-  them. Such a sheet is left as it is, and the teacher is told.
-- **Does it matter that a start in another blank is a slight hint?** The first blank would break
-  those rules on about 1 easy or medium sheet in 10, and 1 hard sheet in 6. The mistake is then one
-  of the three or more scraps that give a calendar year: always on an easy sheet, 4 times in 5 on a
-  medium one and over half the time on a hard one. It's taken not to count under rule 6, since it
-  doesn't say which of them. Hiding it would mean moving the start on many more sheets.
+None.
 
 ## Rules that must always hold
 1. The scraps on a sheet can't all be true.
@@ -50,11 +42,12 @@
     can be read, whatever the names.
 17. A failure never leaves a class's sheets, even an earlier run's, beside answers or keys of the
     same seed that don't match them.
-18. A year that's filled in is the one that the key gives for that blank. The same seed and grade
-    always get the same start.
+18. A year that's filled in is in the first blank, and is the one that the key gives for it. A sheet
+    has no start if that year would break rule 3 or 6. The same seed and grade always get the same
+    start.
 19. Apart from that year and the words about it, a sheet is the same with `--start` as without.
 20. The program never picks or deals a weak number. A number is weak at a grade if its sheet has a
-    hinting pair (rule 21).
+    hinting pair (rule 21), or can have no start (rule 18). So every pupil in a class can have one.
 21. Only a sheet above easy can have a hinting pair. It's a "during the reign of" scrap and one of
     these, whichever scrap is false:
     - a plain "before" or "after" that puts the same thing before a later ruler's death, or after an
@@ -92,8 +85,4 @@
   one narrower too. One in unusually wide letters may run past the end of the Name line. Accents that
   are piled so high as to reach other words are cut off.
 - The answers have ten pupils to a page.
-- If the first blank would break rule 3 or 6, `--start` fills in the last one that doesn't. Where that
-  year is both a death and the next crowning, only the death is filled in.
 - A year that's filled in isn't a scrap, so under rule 11 a true scrap may give the same year.
-- A sheet that can have no start is named on standard error, by its grade and number. The exit code
-  and standard output are as usual.

@@ -60,8 +60,8 @@ and saves nothing. If it can't write, it may leave no sheets for that seed, but 
 don't match the answers and the keys.
 
 ## A year to start them off
-Add `--start` to `sheet`, `save` or `class`, and each sheet has one blank filled in with its right
-year, and says that it may be trusted:
+Add `--start` to `sheet`, `save` or `class`, and each sheet has its first blank filled in with the
+year in which the first ruler was crowned, and says that it may be trusted:
 
     ./historian save puzzles --seed 7 --start       # King Aldric's first blank has 613
     ./historian class puzzles pupils.txt --start
@@ -69,13 +69,10 @@ year, and says that it may be trusted:
 Nothing else changes, and the same seed and grade always get the same start. `key` accepts `--start`
 and ignores it.
 
-It's normally the first blank, the year in which the first ruler was crowned. But on about 1 easy or
-medium sheet in 10, and 1 hard sheet in 6, that year would give the false scrap away, or show a
-contradiction with fewer scraps than the grade promises. Then it's the last blank that does neither.
-
-On about 1 hard sheet in 750, and very rarely at another grade, no blank will do. That sheet has no
-year filled in, and a line on standard error gives its grade and number. The exit code is still 0.
-If every pupil must have a start, use another seed.
+On about 1 easy or medium sheet in 10, and 1 hard sheet in 6, that year would give too much away.
+The program never chooses those numbers, so every pupil in a class gets a start. If you ask for one
+with `--seed` and `--start`, its sheet has no year filled in, and a line on standard error gives its
+grade and number. The exit code is still 0.
 
 ## What's proved, and what's tested
 
@@ -101,13 +98,10 @@ The answer and the years are the same whether or not a pupil assumes that things
 With `--start`, the puzzle is checked again with the filled-in year taken on trust (src/start.stet).
 It's **proved** that:
 
-- The year is the one on the key's timeline.
+- The year is the first crowning's on the key's timeline.
 - Even with that year, the false statement by itself could be true within the norms.
 - Even with that year, any two statements can be true together above the easy grade, and any three at
   the hard grade.
-
-That covers what the year says, but not which blank it's in. When it isn't in the first blank, that's
-a clue, and on some sheets it gives the mistake away. REVIEWS.md has examples.
 
 Whenever a key is drawn, the reasoning of each chain is checked too, and the program would stop if it
 failed (src/reckoning.stet). That check is **proved** to pass only if:
@@ -158,11 +152,9 @@ The proofs stop at statements and years. They don't cover the English or the dra
   New Roman or a font of the same widths (src/legibility.tests).
 - That a page prints whole on one piece of A4 or Letter. Only Chromium is tried (test/print.py, which
   needs Python, and is skipped if there's no Chromium).
-- That a start is written on the right blank and changes nothing else, and that it moves from the
-  first blank, or is left out, only when it must. The simulated pupil works that out for itself.
-  Starts are pinned for 2,000 seeds of each grade.
-- That the blank which is filled in doesn't reliably tell which event has a false calendar year. No
-  test looks for the other ways in which it can give the mistake away.
+- That a start is written on the first blank and changes nothing else, and that it's left out only
+  when it must be. The simulated pupil works that out for itself. Starts are pinned for 2,000 seeds of
+  each grade.
 - That a class's list is read as it should be, that the later numbers are the ones that NOTES.md's
   rule 15 gives, and that different numbers make different puzzles. Three classes of 200 are pinned.
 - That a class's sheets and keys are those of `sheet` and `key` with just a name added, and that its

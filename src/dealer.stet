@@ -2,6 +2,7 @@
 import ./chronicle { Chronicle, Seed }
 import ./puzzle { Grade }
 import ./roster { Pupil }
+import ./start
 import ./weakness { is_weak }
 
 // A pupil's sheet, key and answers are all drawn from this one chronicle.
@@ -26,6 +27,9 @@ pub fn deal(pupils: [Pupil], seed: Seed) -> List<Seat> {
     first.made.seed == seed or is_weak(chronicle.compose(seed, pupils[0].grade))
   }
 
+  // Every pupil can have a start.
+  claim every seat in result { start.choose(seat.made.puzzle) is not none }
+
   // Nobody shares a number, or has the same answer as a pupil within two places.
   claim every at, seat in result {
     every before in 0..at {
@@ -41,19 +45,19 @@ pub fn deal(pupils: [Pupil], seed: Seed) -> List<Seat> {
         first.made.seed == seed or is_weak(chronicle.compose(seed, pupils[0].grade))
       }
 
-    start = if seats.last() is some(previous) { number_after(previous.made.seed) } else { seed }
-    seats.push(Seat { name: pupil.name, made: first_to_suit(seats, start, pupil.grade) })
+    from = if seats.last() is some(previous) { number_after(previous.made.seed) } else { seed }
+    seats.push(Seat { name: pupil.name, made: first_to_suit(seats, from, pupil.grade) })
   }
 
   seats
 }
 
-fn first_to_suit(earlier: [Seat], start: Seed, grade: Grade) -> Chronicle {
+fn first_to_suit(earlier: [Seat], from: Seed, grade: Grade) -> Chronicle {
   claim if earlier.is_empty() {
-    result.seed == start or is_weak(chronicle.compose(start, grade))
+    result.seed == from or is_weak(chronicle.compose(from, grade))
   }
 
-  var number = start
+  var number = from
   loop {
     made = chronicle.compose(number, grade)
     if suits(made, earlier) { return made }

@@ -12,7 +12,7 @@ fn numbers(grades: [Grade], seed: Seed) -> List<Seed> {
 test numbers {
   [:medium; 6], 19                                       => [19, 2019, 6019, 7019, 8019, 9019]
   [:hard, :easy, :easy, :medium, :easy, :hard, :easy], 1 => [1, 1001, 3001, 4001, 7001, 8001, 9001]
-  [:hard; 3], Int.max_value()                            => [Int.max_value(), 999, 1999]
+  [:hard; 3], Int.max_value()                            => [Int.max_value(), 1999, 3999]
 }
 
 test number_after {

@@ -7,7 +7,6 @@ import ./key
 import ./printed { Mark, groups, marks, read, ungrouped }
 import ./puzzle { Grade }
 import ./sheet
-import ./start { Start }
 
 // In thousandths of the type's size, for Times in roman, italic and bold.
 table widths(c: Char) -> (Int, Int, Int) {
@@ -225,12 +224,9 @@ test "the longest number fits at the foot of both pages" {
   expect faults_in_key(key.draw(made)) == []
 }
 
-test "a year of four digits fits in any blank, and so do the words about it" {
+test "a year of four digits fits in the first blank, and so do the words about it" {
   made = compose(each(0..20), each(Grade.all))
-  for date in 1..made.realm.years.size {
-    page = sheet.draw(made.realm, made.scraps, made.reference(), Start { date, year: 1008 })
-    expect faults_in_sheet(page) == []
-  }
+  expect faults_in_sheet(sheet.draw(made.realm, made.scraps, made.reference(), 1008)) == []
 }
 
 fn is_dark(color: Str) -> Bool {

@@ -8,7 +8,7 @@ import ./key
 import ./puzzle { Grade }
 import ./roster
 import ./sheet
-import ./start { Start }
+import ./start
 import ./weakness
 
 // Any other way to print ends the program with a code of its own if the output is lost. The two
@@ -66,13 +66,13 @@ fn warn_about(made: Chronicle, fault: LogLine) {
 }
 
 // The teacher is told if a start is wanted and the puzzle can't have one.
-fn start_for(made: Chronicle, wants_start: Bool) -> Start? {
+fn start_for(made: Chronicle, wants_start: Bool) -> Int? {
   claim result == if wants_start { start.choose(made.puzzle) } else { none }
 
   if not wants_start { return none }
   chosen = start.choose(made.puzzle)
   if chosen is none {
-    warn_about(made, "has no year filled in, since any would give too much away")
+    warn_about(made, "has no year filled in, since it would give too much away")
   }
 
   chosen

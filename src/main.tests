@@ -170,8 +170,8 @@ test "class names each pupil's puzzle, and a longer list changes none of them" w
     "Hana: hard no. 13019",
     "Ivo: medium no. 14019",
     "Jun: medium no. 15019",
-    "Kit: medium no. 16019",
-    "Lena: medium no. 18019",
+    "Kit: medium no. 18019",
+    "Lena: medium no. 20019",
   ]
   list = "Ada\nBen\nCleo\nDev\nEsme\nFinn\n"
   with_tool(() => {
@@ -202,8 +202,8 @@ test "class takes the longest names and the highest seed" with scenarios {
   with_tool(() => {
     expect run_class("{wide}\n{accented}\nAda\n", "--seed {seed} --grade hard") == report_of(seed, [
       "{wide}: hard no. {seed}",
-      "{accented}: hard no. 999",
-      "Ada: hard no. 1999",
+      "{accented}: hard no. 1999",
+      "Ada: hard no. 3999",
     ])
   })
 }
@@ -352,18 +352,17 @@ fn filled_in(page: Str) -> List<(Int, Text)> {
 
 test "--start fills in one blank of a saved or printed sheet, and leaves its key alone"
     with scenarios {
-  (options, name, blank, year) = each(
-    ("--seed 2 --grade easy --start", "easy-2", 0, "848"),
-    ("--start --seed 7", "medium-7", 0, "613"),
-    ("-s 22 --start -g hard", "hard-22", 0, "615"),
-    ("-s 58 -g hard --start", "hard-58", 9, "467"),
+  (options, name, year) = each(
+    ("--seed 2 --grade easy --start", "easy-2", "848"),
+    ("--start --seed 7", "medium-7", "613"),
+    ("-s 22 --start -g hard", "hard-22", "615"),
   )
   with_tool(() => {
     expect run_command("save puzzles {options}")
       == CommandResult { stdout: "saved {name}-key.svg\nsaved {name}-sheet.svg\n" }
     page = run_command("sheet {options}").stdout
     expect read_file("puzzles/{name}-sheet.svg") == page
-    expect filled_in(page) == [(blank, Text(year))]
+    expect filled_in(page) == [(0, Text(year))]
 
     plain_key = run_command("key {options.replace("--start", "")}")
     expect read_file("puzzles/{name}-key.svg") == plain_key.stdout
@@ -392,17 +391,15 @@ test "--start fills in a year for each pupil, and changes nothing else of a clas
 }
 
 test "a sheet that can have no start is left as it is, and the teacher is told" with scenarios {
-  command = each("sheet", "save set", "class set pupils.txt") + " -s 102 -g hard"
-  files = ["set/hard-102-sheet.svg", "set/class-102-sheets.html"]
-  notice = "historian: hard no. 102 has no year filled in, since any would give too much away\n"
+  command = each("sheet", "save set") + " -s 102 -g hard"
+  notice = "historian: hard no. 102 has no year filled in, since it would give too much away\n"
   with_tool(() => {
-    write_file("pupils.txt", "Ada")
     plain = run_command(command)
-    saved = files.map(file => read_file(file))
+    saved = read_file("set/hard-102-sheet.svg")
     expect plain.stderr == ""
     expect run_command("{command} --start")
       == CommandResult { stdout: plain.stdout, stderr: notice }
-    expect files.map(file => read_file(file)) == saved
+    expect read_file("set/hard-102-sheet.svg") == saved
   })
 }
 
@@ -474,7 +471,7 @@ test "a random class's seed isn't weak at the first pupil's grade, so it's their
 }
 
 test "a start never moves from the first blank, which would point to the mistake" with scenarios {
-  (grade, seed) = each(("easy", 117), ("easy", 219), ("medium", 347))
+  (grade, seed) = each(("easy", 117), ("easy", 219), ("medium", 347), ("hard", 58))
   (name, choice) = ("{grade}-{seed}", "--seed {seed} --grade {grade}")
   with_tool(() => {
     outcome = run_command("save puzzles {choice} --start")

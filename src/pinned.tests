@@ -172,21 +172,21 @@ fn fingerprint_of_class(seed: Seed) -> Text {
 }
 
 test fingerprint_of_class {
-  7                         => "adeabecce99003a4"
-  999_999                   => "1c48d220c4fd7143"
-  Int.max_value() - 100_000 => "7de0630ba2b8aa32"
+  7                         => "61b0f05df0abeec2"
+  999_999                   => "1ce3b7c28d4e7bb9"
+  Int.max_value() - 100_000 => "579ca0e2d9c9e092"
 }
 
 fn fingerprint_of_starts(grade: Grade) -> Text {
   starts = seeds_from(0, 2000).map(seed => {
-    start.choose(compose(seed, grade).puzzle).map(it => "{it.date} {it.year}") else "none"
+    start.choose(compose(seed, grade).puzzle).map(year => "{year}") else "none"
   })
 
   codec.hex(sha256.sha256(starts.join("\n"))[..8])
 }
 
 test fingerprint_of_starts {
-  :easy   => "3e2216c473c98410"
-  :medium => "2ff7facc9ad5f77e"
-  :hard   => "4efce7d9fb001ef2"
+  :easy   => "138c2e7352592349"
+  :medium => "c72c95e4681d22d4"
+  :hard   => "86a74f690f294f59"
 }

@@ -5,7 +5,6 @@ import ./chronicle { Scrap }
 import ./dice { pick }
 import ./kingdom { Kingdom, Subject }
 import ./nameplate
-import ./start { Start }
 import ./svg { Pen, center, faded, margin, red, right }
 import ./wording { capitalized }
 
@@ -19,7 +18,8 @@ const blanks_top = 936
 
 const body = Pen { size: 14 }
 
-pub fn draw(realm: Kingdom, scraps: [Scrap], reference: Str, start: Start? = none) -> Text {
+// `start` is a year to write in the first blank.
+pub fn draw(realm: Kingdom, scraps: [Scrap], reference: Str, start: Int? = none) -> Text {
   page(realm, scraps, reference, start, "").xml()
 }
 
@@ -28,12 +28,12 @@ pub fn draw_for(
   realm: Kingdom,
   scraps: [Scrap],
   reference: Str,
-  start: Start? = none,
+  start: Int? = none,
 ) -> Html {
   page(realm, scraps, reference, start, nameplate.draw(margin + 42, 1093, name))
 }
 
-fn page(realm: Kingdom, scraps: [Scrap], reference: Str, start: Start?, name: Html) -> Html {
+fn page(realm: Kingdom, scraps: [Scrap], reference: Str, start: Int?, name: Html) -> Html {
   task = "A historian copied out these {scraps.size} scraps, and made one mistake. They cannot all be true, but take away the right one and the rest agree. Which is it? Look for chains of scraps whose dates clash. The mistake is in every one."
   svg.page("The Historian’s One Mistake: {reference}", [
     heading("The Historian’s One Mistake", realm),
@@ -163,7 +163,7 @@ fn tear(edit rng: random.Rng, length: Int) -> Map<Int, Int> {
 }
 
 // Draws a place to write each date, in an order that says nothing about when it was.
-fn draw_blanks(realm: Kingdom, start: Start?) -> Html {
+fn draw_blanks(realm: Kingdom, start: Int?) -> Html {
   prompt = "Once you have found it, the other scraps will give you every one of these years."
   var parts: List<Html> = [svg.text(margin, blanks_top - 8, prompt, Pen { ..body, face: :italic })]
   if start is not none {
@@ -175,18 +175,16 @@ fn draw_blanks(realm: Kingdom, start: Start?) -> Html {
     }))
   }
 
-  // A change of ruler has two blanks, and only the first is filled in.
-  started = realm.subjects.find_where(it => it.first == start?.date or it.last == start?.date)
   for at, subject in realm.subjects {
     x = margin + at % columns * (column_width + gutter)
     y = blanks_top + 22 + at / columns * 30
-    parts.push(draw_blank(subject, x, y, if at == started { start } else { none }))
+    parts.push(draw_blank(subject, x, y, if at == 0 { start } else { none }))
   }
 
   Html.join(parts)
 }
 
-fn draw_blank(subject: Subject, x: Int, y: Int, start: Start?) -> Html {
+fn draw_blank(subject: Subject, x: Int, y: Int, start: Int?) -> Html {
   end = x + column_width - 10
   var parts: List<Html> = [
     svg.text(x, y, capitalized(subject.name), Pen { size: 13 }),
@@ -197,13 +195,8 @@ fn draw_blank(subject: Subject, x: Int, y: Int, start: Start?) -> Html {
     parts.push(svg.text(end - 48, y, "to", Pen { size: 13, color: faded, anchor: :middle }))
   }
 
-  if start is some(given) {
-    middle = if given.date == subject.last { end - 19 } else { end - 77 }
-    parts.push(svg.text(middle, y - 2, "{given.year}", Pen {
-      size: 16,
-      face: :bold,
-      anchor: :middle,
-    }))
+  if start is some(year) {
+    parts.push(svg.text(end - 77, y - 2, "{year}", Pen { size: 16, face: :bold, anchor: :middle }))
   }
 
   Html.join(parts)

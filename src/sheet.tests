@@ -102,10 +102,8 @@ test "an event has one blank, and anything that lasts has two" (seed: Seed, grad
 test "a start adds just its year and the words about it" (seed: Seed, grade: Grade) {
   made = compose(seed, grade)
   plain = page_of(made).lines().map(line => Text(line))
-  for date in 1..made.realm.years.size {
-    page = draw(made.realm, made.scraps, made.reference(), Start { date, year: 123 })
-    added = page.lines().filter(line => not plain.has(line))
-    expect page.lines().filter(line => plain.has(line)).join("\n") == plain.join("\n")
-    expect added.map(line => texts(line)) == [["One year is filled in. You may trust it."], ["123"]]
-  }
+  page = draw(made.realm, made.scraps, made.reference(), 123)
+  added = page.lines().filter(line => not plain.has(line))
+  expect page.lines().filter(line => plain.has(line)).join("\n") == plain.join("\n")
+  expect added.map(line => texts(line)) == [["One year is filled in. You may trust it."], ["123"]]
 }

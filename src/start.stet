@@ -3,30 +3,29 @@
 import ./facts { Date, Fact, epoch }
 import ./puzzle { Draft, Puzzle, can_agree, can_hold, three_can_agree }
 
-pub data Start { date: Date, year: Int }
-
-// This is the date of a sheet's first blank. Later dates have later blanks.
+// This is the date of a sheet's first blank. A start is never in another, since a pupil could tell
+// the mistake from which one it was in.
 const first_crowning: Date = epoch + 1
 
-fn Start.fact(self) -> Fact { :dated(@date, @year) }
+// Returns the first blank's year, or none if that would give too much away.
+pub fn choose(fair: Puzzle) -> Int? {
+  claim if result is some(year) { fair.draft.truth.get(first_crowning) == year }
+  claim if result is some(year) { is_no_short_cut(:dated(first_crowning, year), fair.draft) }
 
-// Returns none if every year would give too much away.
-pub fn choose(fair: Puzzle) -> Start? {
-  claim if result is some(start) {
-    start.date == first_crowning and fair.draft.truth.get(start.date) == start.year
+  // The puzzle has to pass its check again, with this year among what a pupil assumes.
+  draft = fair.draft
+  year = draft.truth[first_crowning]
+  trusted = Fact.dated(first_crowning, year)
+  _ = puzzle.certify(Draft {
+    ..draft,
+    ground_rules: draft.ground_rules + [trusted],
+    norms: draft.norms + [trusted],
+  }) catch flaw {
+    if flaw is :giveaway | :pair_clashes | :three_clash { return none }
+    panic("a true year can't cause this flaw: {flaw}")
   }
 
-  claim if result is some(start) { is_no_short_cut(start.fact(), fair.draft) }
-
-  if start_at(first_crowning, fair.draft) is some(usual) { return usual }
-
-  // The dates that won't do are those near the mistake. Going forwards would stop just past it, and
-  // so point it out.
-  for date in reverse first_crowning + 1..fair.draft.truth.size {
-    if start_at(date, fair.draft) is some(other) { return other }
-  }
-
-  none
+  year
 }
 
 // Whether, for a pupil who trusts this, the false scrap could still be true by itself, and it still
@@ -42,19 +41,4 @@ spec fn is_no_short_cut(trusted: Fact, draft: Draft) -> Bool {
         every c in draft.facts { three_can_agree(a, b, c, given) }
       }
     })
-}
-
-// Returns none unless the puzzle passes its check again, with this year among what a pupil assumes.
-fn start_at(date: Date, draft: Draft) -> Start? {
-  start = Start { date, year: draft.truth[date] }
-  _ = puzzle.certify(Draft {
-    ..draft,
-    ground_rules: draft.ground_rules + [start.fact()],
-    norms: draft.norms + [start.fact()],
-  }) catch flaw {
-    if flaw is :giveaway | :pair_clashes | :three_clash { return none }
-    panic("a true year can't cause this flaw: {flaw}")
-  }
-
-  start
 }

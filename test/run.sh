@@ -27,10 +27,10 @@ test "$(grep -c '^<svg' "set/class-$seed-answers.html")" -eq 20
 test "$(grep -c '^<svg' "set/class-$seed-keys.html")" -eq 200
 test "$(grep -c '^<svg' "set/class-$seed-sheets.html")" -eq 200
 
-# With a start, each of those pupils has a year filled in, unless the teacher is told otherwise.
+# With a start, each of those pupils has a year filled in.
 "$PROGRAM" class started pupils.txt --seed "$seed" --start > started-report 2> notices
 cmp report started-report
 cmp "set/class-$seed-answers.html" "started/class-$seed-answers.html"
 cmp "set/class-$seed-keys.html" "started/class-$seed-keys.html"
-filled=$(grep -c 'One year is filled in' "started/class-$seed-sheets.html")
-test $((filled + $(wc -l < notices))) -eq 200
+test "$(grep -c 'One year is filled in' "started/class-$seed-sheets.html")" -eq 200
+test ! -s notices
