@@ -511,3 +511,16 @@ test "every pupil gets a start in the first blank, and the same puzzle without o
       == [[0], [0], [0]]
   })
 }
+
+test "an easy number with a year that's far from the start gets none, and isn't dealt"
+    with scenarios {
+  with_tool(() => {
+    (plain, started) =
+      (run_command("sheet -s 562 -g easy"), run_command("sheet -s 562 -g easy --start"))
+    expect filled_in(started.stdout) == [] and started.stdout == plain.stdout
+    expect started.exit_code == 0 and started.stderr.contains("easy no. 562 has no year")
+    expect plain.stderr == ""
+    expect run_class("Ada\nBen\nCleo\n", "--seed 562 --grade easy")
+      == report_of(562, ["Ada: easy no. 1562", "Ben: easy no. 2562", "Cleo: easy no. 3562"])
+  })
+}
