@@ -28,7 +28,7 @@ pub fn deal(pupils: [Pupil], seed: Seed) -> List<Seat> {
   }
 
   // Every pupil can have a start.
-  claim every seat in result { start.choose(seat.made.puzzle) is not none }
+  claim every seat in result { start.choose(seat.made) is not none }
 
   // Nobody shares a number, or has the same answer as a pupil within two places.
   claim every at, seat in result {

@@ -67,10 +67,10 @@ fn warn_about(made: Chronicle, fault: LogLine) {
 
 // The teacher is told if a start is wanted and the puzzle can't have one.
 fn start_for(made: Chronicle, wants_start: Bool) -> Int? {
-  claim result == if wants_start { start.choose(made.puzzle) } else { none }
+  claim result == if wants_start { start.choose(made) } else { none }
 
   if not wants_start { return none }
-  chosen = start.choose(made.puzzle)
+  chosen = start.choose(made)
   if chosen is none {
     warn_about(made, "has no year filled in, since it would give too much away")
   }

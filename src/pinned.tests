@@ -179,7 +179,7 @@ test fingerprint_of_class {
 
 fn fingerprint_of_starts(grade: Grade) -> Text {
   starts = seeds_from(0, 2000).map(seed => {
-    start.choose(compose(seed, grade).puzzle).map(year => "{year}") else "none"
+    start.choose(compose(seed, grade)).map(year => "{year}") else "none"
   })
 
   codec.hex(sha256.sha256(starts.join("\n"))[..8])

@@ -388,12 +388,22 @@ fn Reading.is_spoiled_by(self, trusted: [Limit], culprit: Str, grade: Grade) -> 
     or can_expose(assumed + @common_sense, @scraps.values(), other_scraps)
 }
 
+// Whether a scrap gives a calendar year, `earliest` or later, to something other than a ruler.
+fn Reading.has_year_from(self, earliest: Int) -> Bool {
+  @scraps.values().flat_map(limits => limits).any(limit => {
+    limit.earlier == year_zero
+      and limit.most >= earliest
+      and not @rulers.any(ruler => limit.later.starts_with(ruler))
+  })
+}
+
 // Returns the key's year for the first blank, unless it would spoil the puzzle.
 fn safe_start(seed: Seed, grade: Grade) -> Text? {
   (reading, key_page) = pages(seed, grade)
   culprit = find_line(key_page, "The mistake is scrap *.")[0]
   first_row = texts(groups(key_page, "subject")[0])
   year = number(first_row[1])
+  if grade == :easy and reading.has_year_from(year + 49) { return none }
   trusted = apart(year_zero, dates_of(first_row[0])[0], year, year)
   if reading.is_spoiled_by(trusted, culprit, grade) { none } else { first_row[1] }
 }
@@ -404,8 +414,7 @@ pub fn finds_weak(seed: Seed, grade: Grade) -> Bool {
 
 fn check_start(seed: Seed, grade: Grade) {
   made = compose(seed, grade)
-  blanks =
-    blanks_in(sheet.draw(made.realm, made.scraps, made.reference(), start.choose(made.puzzle)))
+  blanks = blanks_in(sheet.draw(made.realm, made.scraps, made.reference(), start.choose(made)))
   expect blanks[0] == (safe_start(seed, grade) else "")
   expect blanks[1..].all(blank => blank == "")
 }
@@ -420,6 +429,17 @@ test "the key's year is in the first blank unless it would spoil the puzzle, and
 test "that's so of the first 200 sheets of each grade" {
   (grade, first) = (each(Grade.all), each(0..4) * 50)
   for seed in first..first + 50 { check_start(seed, grade) }
+}
+
+// Years that are far from the start are rare, so this looks through many sheets for them.
+test "that's so of easy sheets that give any year well after the first crowning" {
+  first = each(0..6) * 1000
+  for seed in first..first + 1000 {
+    draft = compose(seed, :easy).puzzle.draft
+    if draft.facts.any(fact => fact is :dated(_, year) and year >= draft.truth[1] + 47) {
+      check_start(seed, :easy)
+    }
+  }
 }
 
 test "the first blank would spoil a sheet that has no start" {

@@ -1,19 +1,33 @@
 // Chooses the year that's filled in to start a pupil off. A pupil may trust it, so it's evidence
 // too, and could expose the mistake. A puzzle has to keep its start in later versions.
+import ./chronicle { Chronicle }
 import ./facts { Date, Fact, epoch }
-import ./puzzle { Draft, Puzzle, can_agree, can_hold, three_can_agree }
+import ./puzzle { Draft, can_agree, can_hold, three_can_agree }
 
 // This is the date of a sheet's first blank. A start is never in another, since a pupil could tell
 // the mistake from which one it was in.
 const first_crowning: Date = epoch + 1
 
 // Returns the first blank's year, or none if that would give too much away.
-pub fn choose(fair: Puzzle) -> Int? {
-  claim if result is some(year) { fair.draft.truth.get(first_crowning) == year }
-  claim if result is some(year) { is_no_short_cut(:dated(first_crowning, year), fair.draft) }
+pub fn choose(made: Chronicle) -> Int? {
+  claim if result is some(year) { made.puzzle.draft.truth.get(first_crowning) == year }
+  claim if result is some(year) {
+    is_no_short_cut(:dated(first_crowning, year), made.puzzle.draft)
+  }
+
+  // On an easy sheet, only a ruler is ever dated 49 or more years after the start.
+  claim if result is some(year) and made.puzzle.draft.grade == :easy {
+    every subject in made.realm.subjects {
+      subject.kind == :reign or every fact in made.puzzle.draft.facts {
+        if fact is :dated(date, given) and (date == subject.first or date == subject.last) {
+          given - year < 49
+        }
+      }
+    }
+  }
 
   // The puzzle has to pass its check again, with this year among what a pupil assumes.
-  draft = fair.draft
+  draft = made.puzzle.draft
   year = draft.truth[first_crowning]
   trusted = Fact.dated(first_crowning, year)
   _ = puzzle.certify(Draft {

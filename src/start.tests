@@ -1,7 +1,7 @@
 import ./chronicle { Seed, compose }
 import ./puzzle { Grade }
 
-fn chosen(grade: Grade, seed: Seed) -> Int? { choose(compose(seed, grade).puzzle) }
+fn chosen(grade: Grade, seed: Seed) -> Int? { choose(compose(seed, grade)) }
 
 test "the start is the year of the first crowning" {
   expect chosen(:easy, 2) == 848
@@ -33,12 +33,12 @@ test "on sheets that have a start, no date's calendar year is reliably false" {
   grade = each(Grade.all)
   var seen = Map<Date, Int>(), mistaken = Map<Date, Int>()
   for seed in 0..3000 {
-    fair = compose(seed, grade).puzzle
-    if choose(fair) is none { continue }
-    for scrap, fact in fair.draft.facts {
+    made = compose(seed, grade)
+    if choose(made) is none { continue }
+    for scrap, fact in made.puzzle.draft.facts {
       :dated(date, _) = fact else continue
       seen.increment(date)
-      if scrap == fair.draft.culprit { mistaken.increment(date) }
+      if scrap == made.puzzle.draft.culprit { mistaken.increment(date) }
     }
   }
 

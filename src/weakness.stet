@@ -6,9 +6,7 @@ import ./kingdom { Kingdom }
 import ./puzzle { can_agree }
 import ./start
 
-pub fn is_weak(made: Chronicle) -> Bool {
-  has_hinting_pair(made) or start.choose(made.puzzle) is none
-}
+pub fn is_weak(made: Chronicle) -> Bool { has_hinting_pair(made) or start.choose(made) is none }
 
 // Whether one scrap suggests that another names the wrong ruler, whichever scrap is really false.
 pub fn has_hinting_pair(made: Chronicle) -> Bool {
