@@ -43,8 +43,9 @@ None.
 17. A failure never leaves a class's sheets, even an earlier run's, beside answers or keys of the
     same seed that don't match them.
 18. A year that's filled in is in the first blank, and is the one that the key gives for it. A sheet
-    has no start if that year would break rule 3 or 6. The same seed and grade always get the same
-    start.
+    has no start if that year would break rule 3 or 6. Nor has an easy one on which any scrap gives a
+    ship, a building or an event a calendar year 49 or more years after the true first crowning. The
+    same seed and grade always get the same start.
 19. Apart from that year and the words about it, a sheet is the same with `--start` as without.
 20. The program never picks or deals a weak number. A number is weak at a grade if its sheet has a
     hinting pair (rule 21), or can have no start (rule 18). So every pupil in a class can have one.

@@ -102,6 +102,7 @@ It's **proved** that:
 - Even with that year, the false statement by itself could be true within the norms.
 - Even with that year, any two statements can be true together above the easy grade, and any three at
   the hard grade.
+- On an easy sheet, no ship, building or event is given a calendar year 49 or more years after it.
 
 Whenever a key is drawn, the reasoning of each chain is checked too, and the program would stop if it
 failed (src/reckoning.stet). That check is **proved** to pass only if:

@@ -173,7 +173,7 @@ fn fingerprint_of_class(seed: Seed) -> Text {
 
 test fingerprint_of_class {
   7                         => "61b0f05df0abeec2"
-  999_999                   => "1ce3b7c28d4e7bb9"
+  999_999                   => "127adf9049bb56d0"
   Int.max_value() - 100_000 => "579ca0e2d9c9e092"
 }
 
@@ -186,7 +186,7 @@ fn fingerprint_of_starts(grade: Grade) -> Text {
 }
 
 test fingerprint_of_starts {
-  :easy   => "138c2e7352592349"
+  :easy   => "acaa11f133fb34a0"
   :medium => "c72c95e4681d22d4"
   :hard   => "86a74f690f294f59"
 }

@@ -8,6 +8,9 @@ import ./puzzle { Draft, can_agree, can_hold, three_can_agree }
 // the mistake from which one it was in.
 const first_crowning: Date = epoch + 1
 
+// Few easy kingdoms last this many years, so a year that's this far from the start is mostly false.
+const far = 49
+
 // Returns the first blank's year, or none if that would give too much away.
 pub fn choose(made: Chronicle) -> Int? {
   claim if result is some(year) { made.puzzle.draft.truth.get(first_crowning) == year }
@@ -26,9 +29,11 @@ pub fn choose(made: Chronicle) -> Int? {
     }
   }
 
-  // The puzzle has to pass its check again, with this year among what a pupil assumes.
   draft = made.puzzle.draft
   year = draft.truth[first_crowning]
+  if draft.grade == :easy and has_far_year(made, year) { return none }
+
+  // The puzzle has to pass its check again, with this year among what a pupil assumes.
   trusted = Fact.dated(first_crowning, year)
   _ = puzzle.certify(Draft {
     ..draft,
@@ -40,6 +45,14 @@ pub fn choose(made: Chronicle) -> Int? {
   }
 
   year
+}
+
+// Whether any scrap, true or false, dates a ship, a building or an event far from the start.
+fn has_far_year(made: Chronicle, start: Int) -> Bool {
+  made.puzzle.draft.facts.any(fact => {
+    :dated(date, year) = fact else return false
+    year - start >= far and made.realm.subjects_at(date).any(subject => subject.kind != :reign)
+  })
 }
 
 // Whether, for a pupil who trusts this, the false scrap could still be true by itself, and it still
