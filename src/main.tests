@@ -197,6 +197,17 @@ test "class reads an untidy list" with scenarios {
   })
 }
 
+test "class ignores lines and margins that only look blank" with scenarios {
+  list = "Ada\n\u{a0}\n\u{3000}\u{200b}\n\u{feff}\nBen\u{a0}Ali:\u{2009}easy\u{a0}\n\u{feff}Cleo\u{202f}\n"
+  with_tool(() => {
+    expect run_class(list, "--seed 7")
+      == report_of(7, ["Ada: medium no. 7", "Ben\u{a0}Ali: easy no. 1007", "Cleo: medium no. 2007"])
+
+    outcome = run_class("Ada\n\u{200b}\n\u{a0}\thard\n", "--seed 7")
+    expect outcome.exit_code == 2 and outcome.stdout == "" and outcome.stderr.contains("line 3")
+  })
+}
+
 test "class takes the longest names and the highest seed" with scenarios {
   (wide, accented, seed) = ("W".repeat(40), "é".repeat(40), Int.max_value())
   with_tool(() => {
