@@ -78,6 +78,8 @@ None.
 - `class` removes the earlier sheets of its seed, and then saves the answers, the keys and the sheets.
   So a failure may leave no sheets. It prints once all three are saved, and keeps them even if it
   can't. Two runs that save in one folder take turns.
+- Wherever a class list ignores spaces, it also ignores every Unicode space separator (Zs), U+200B and
+  U+FEFF. Inside a name they stay.
 - In a class list, a tab at the start of a line is an indent, unless just a grade follows. That's how
   a spreadsheet writes a row whose name is missing, so it's a bad line.
 - In a class list, a line that isn't UTF-8 is a bad line. A bad line is named even if there are also

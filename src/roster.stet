@@ -1,4 +1,5 @@
 // Reads a teacher's list of pupils.
+import unicode
 import ./puzzle { Grade }
 
 const max_pupils = 200
@@ -26,7 +27,6 @@ pub BadList is Shown {
   }
 }
 
-const blanks = ascii_set(" \t")
 const separators = ascii_set(":\t")
 
 // `usual` is the grade of a pupil whose line gives none.
@@ -34,9 +34,10 @@ pub fn read(list: [u8], usual: Grade) -> List<Pupil> {
   claim if succeeds { 1 <= result.size <= 200 }
 
   var pupils = List<Pupil>(), number = 0
-  for line in lines_of(list) {
+  for bytes in lines_of(list) {
     number += 1
-    if line.trim_chars(blanks).is_empty() { continue }
+    line = bytes.utf8() else fail BadList.bad_line(number, :not_utf8)
+    if trimmed(line).is_empty() { continue }
     pupil = read_pupil(line, usual) catch fault { fail BadList.bad_line(number, fault) }
     pupils.push(pupil)
   }
@@ -48,17 +49,14 @@ pub fn read(list: [u8], usual: Grade) -> List<Pupil> {
 
 // These are still bytes, so that a line that isn't UTF-8 can be named.
 fn lines_of(list: [u8]) -> List<[u8]> {
-  (list.strip_prefix("\u{feff}") else list).split('\n')
-    .map(line => line.strip_suffix("\r") else line)
+  list.split('\n').map(line => line.strip_suffix("\r") else line)
 }
 
-fn read_pupil(bytes: [u8], usual: Grade) -> Pupil {
-  line = bytes.utf8() else fail Fault.not_utf8
-
+fn read_pupil(line: Str, usual: Grade) -> Pupil {
   // A spreadsheet writes a row with no name as a tab and a grade. Any other tab there is an indent.
   (before, after) = split(line)
   is_nameless = before.is_empty() and grade_named(after) is not none
-  (name, grade) = if is_nameless { (before, after) } else { split(line.trim_chars(blanks)) }
+  (name, grade) = if is_nameless { (before, after) } else { split(trimmed(line)) }
 
   if name.is_empty() { fail Fault.no_name }
   if name.char_count() > max_name_chars { fail Fault.long_name }
@@ -69,8 +67,15 @@ fn read_pupil(bytes: [u8], usual: Grade) -> Pupil {
 
 // Returns what's on each side of the first colon or tab.
 fn split(line: Str) -> (Str, Str) {
-  at = line.find_in(separators) else return (line.trim_chars(blanks), "")
-  (line[..at].trim_chars(blanks), line[at + 1..].trim_chars(blanks))
+  at = line.find_in(separators) else return (trimmed(line), "")
+  (trimmed(line[..at]), trimmed(line[at + 1..]))
+}
+
+fn trimmed(text: Str) -> Str { unicode.trim_where(text, c => is_blank(c)) }
+
+// A zero-width space and a byte order mark can't be seen, though Unicode doesn't call them spaces.
+fn is_blank(c: Char) -> Bool {
+  c is '\t' | '\u{200b}' | '\u{feff}' or unicode.category(c) == :space_separator
 }
 
 fn grade_named(word: Str) -> Grade? { Grade.from_name(word.lower_ascii()) }
