@@ -297,6 +297,23 @@ test "class replaces files of the same name, and leaves others alone" with scena
   })
 }
 
+fn set_mode(path: Path, mode: Int) {
+  main_host().run_function(() => file_details.chmod(path, mode))
+}
+
+fn mode_of(path: Path) -> Int? {
+  main_host().run_function(() => file_details.metadata(path, follow: false)?.mode)
+}
+
+test "a class's private files are still private after it's run again" with scenarios {
+  with_tool(() => {
+    _ = run_class("Ada", "-s 7")
+    for part in parts { set_mode("set/class-7-{part}.html", 0o600) }
+    expect run_class("Ben", "-s 7").exit_code == 0
+    for part in parts { expect mode_of("set/class-7-{part}.html") == 0o600 }
+  })
+}
+
 test "no sheets are left if the answers or the keys can't be saved" with scenarios {
   part = each("answers", "keys")
   with_tool(() => {
