@@ -314,6 +314,41 @@ test "a class's private files are still private after it's run again" with scena
   })
 }
 
+fn names_in(folder: Path) -> List<Text> { main_host().run_function(() => io.list_names(folder)) }
+
+// The owner can always read and write, or the file wouldn't be replaced.
+type Mode = Int where 0o600 <= it <= 0o777
+
+test "every file that's replaced keeps its own permissions" (modes: [Mode; 3]) with scenarios {
+  command = each("save set -s 7 -g easy", "class set pupils.txt -s 7 -g easy")
+  with_tool(() => {
+    write_file("pupils.txt", "Ada")
+    _ = run_command(command)
+    names = names_in("set")
+    for at, name in names { set_mode("set/{name}", modes[at]) }
+    expect run_command(command).exit_code == 0 and names_in("set") == names
+    for at, name in names { expect mode_of("set/{name}") == modes[at] }
+  })
+}
+
+test "whatever fails, private sheets are still private after the next run" with scenarios {
+  with_tool(() => {
+    _ = run_class("Ada", "-s 7 -g easy")
+    set_mode("set/class-7-sheets.html", 0o600)
+    main_host().run_function(() => io.sync("set/class-7-sheets.html"))
+
+    _ = simulate(() => run_command("class set pupils.txt -s 7 -g easy"))
+    for name in names_in("set") {
+      has_sheets = read_file("set/{name}") is some(file) and file.contains("Sheets for class")
+      if has_sheets { expect mode_of("set/{name}") == 0o600 }
+    }
+
+    expect run_command("class set pupils.txt -s 7 -g easy").exit_code == 0
+    expect mode_of("set/class-7-sheets.html") == 0o600
+    expect names_in("set") == parts.map(part => "class-7-{part}.html")
+  })
+}
+
 test "no sheets are left if the answers or the keys can't be saved" with scenarios {
   part = each("answers", "keys")
   with_tool(() => {
