@@ -75,6 +75,9 @@ None.
 - `save` makes its folder if it's missing, and replaces files of the same name. It saves the key
   first, so a failure leaves no new sheet without one. It names the files once both are saved, and
   keeps them even if it can't print that.
+- A file that's replaced keeps its permissions, and a symbolic link in its place is refused. A `class`
+  that fails may leave a hidden file, such as .class-7-sheets.draft, which keeps the sheets'
+  permissions for the next run.
 - `class` removes the earlier sheets of its seed, and then saves the answers, the keys and the sheets.
   So a failure may leave no sheets. It prints once all three are saved, and keeps them even if it
   can't. Two runs that save in one folder take turns.

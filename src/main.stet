@@ -127,9 +127,17 @@ fn class_files(seats: [Seat], seed: Seed, wants_start: Bool) -> List<(Text, Text
 
 fn class_file_name(seed: Seed, part: Str) -> Text { "class-{seed}-{part}.html" }
 
-// Opening it first refuses what saving would, such as a folder or a file that's only for reading.
-fn remove_to_replace(path: Path) {
-  if io.exists(path) { _ = io.open_to_write(path, create: false) }
+// Leaves the file's permissions on an empty `draft`, where even a later run will find them.
+fn remove_to_replace(path: Path, draft: Path) {
+  claim if succeeds { io.remove(path, _) returned _ }
+
+  if io.exists(path) {
+    // Opening it refuses what saving would, such as a folder or a file that's only for reading.
+    _ = io.open_to_write(path, create: false)
+    io.remove(draft)
+    io.stage(path, "", at: draft)
+  }
+
   io.remove(path)
 }
 
@@ -137,7 +145,7 @@ fn remove_to_replace(path: Path) {
 // come last, and a failure leaves no sheets beside answers or keys that don't match them.
 fn save_class(folder: Path, list: Path, asked: Seed?, usual: Grade, wants_start: Bool) {
   claim before io.make_folders(_) { read_pupils returned _ }
-  claim before io.save(_, _, _) { io.lock returned _ and io.remove returned _ }
+  claim before io.save(_, _, _) { io.lock returned _ and remove_to_replace returned _ }
 
   pupils = read_pupils(list, usual)
   seed = asked else random_seed(pupils[0].grade)
@@ -150,10 +158,19 @@ fn save_class(folder: Path, list: Path, asked: Seed?, usual: Grade, wants_start:
   files = class_files(seats, seed, wants_start)
   io.make_folders(folder)
   _lock = io.lock("{folder}/")
-  remove_to_replace("{folder}/{class_file_name(seed, "sheets")}")
+  sheets: Path = "{folder}/{class_file_name(seed, "sheets")}"
+  draft: Path = "{folder}/.class-{seed}-sheets.draft"
+  remove_to_replace(sheets, draft)
+  if io.exists(draft) { io.save(draft, "") }  // A run that failed may have left its sheets there.
   for (part, contents) in files {
     name = class_file_name(seed, part)
-    io.save("{folder}/{name}", contents)
+    if part == "sheets" {
+      io.save(draft, contents)
+      io.rename(draft, sheets)
+    } else {
+      io.save("{folder}/{name}", contents)
+    }
+
     report.add("saved {name}\n")
   }
 

@@ -360,6 +360,15 @@ test "no sheets are left if the answers or the keys can't be saved" with scenari
   })
 }
 
+test "nor are any that an earlier run left in its draft" with scenarios {
+  with_tool(() => {
+    write_file("set/.class-7-sheets.draft", "old")
+    write_file("set/class-7-keys.html/in-the-way", "")
+    expect run_class("Ada", "-s 7").exit_code == 1
+    expect read_file("set/.class-7-sheets.draft") == ""
+  })
+}
+
 test "nothing changes if the earlier sheets can't be replaced" with scenarios {
   is_folder = each(true, false)
   with_tool(() => {
@@ -377,6 +386,20 @@ test "nothing changes if the earlier sheets can't be replaced" with scenarios {
     outcome = run_class("Ben", "-s 7")
     expect outcome.exit_code == 1 and outcome.stdout == "" and saved_class() == before
     expect run_command("class taken pupils.txt").exit_code == 1
+  })
+}
+
+test "nothing changes if they're a link, whose permissions couldn't be kept" with scenarios {
+  with_tool(() => {
+    _ = run_class("Ada", "-s 7")
+    main_host().run_function(() => {
+      io.rename("set/class-7-sheets.html", "set/kept.html")
+      file_details.make_symlink("kept.html", "set/class-7-sheets.html")
+    })
+
+    before = saved_class()
+    outcome = run_class("Ben", "-s 7")
+    expect outcome.exit_code == 1 and outcome.stdout == "" and saved_class() == before
   })
 }
 
