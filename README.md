@@ -57,7 +57,7 @@ end changes nobody else's.
 
 If the list is wrong or can't be read, it exits with 2, names the first bad line if there is one,
 and saves nothing. If it can't write, it may leave no sheets for that seed, but never ones that
-don't match the answers and the keys.
+don't match the answers and the keys. Files that are replaced keep their permissions.
 
 ## A year to start them off
 Add `--start` to `sheet`, `save` or `class`, and each sheet has its first blank filled in with the
@@ -69,10 +69,26 @@ year in which the first ruler was crowned, and says that it may be trusted:
 Nothing else changes, and the same seed and grade always get the same start. `key` accepts `--start`
 and ignores it.
 
-On about 1 easy or medium sheet in 10, and 1 hard sheet in 6, that year would give too much away.
-The program never chooses those numbers, so every pupil in a class gets a start. If you ask for one
-with `--seed` and `--start`, its sheet has no year filled in, and a line on standard error gives its
-grade and number. The exit code is still 0.
+Every pupil in a class gets a start. But a weak number that you ask for may have none, as below.
+
+## Weak numbers
+Some sheets would hint at their answer to a pupil who has seen many. Such a number is **weak** at that
+grade. About 1 easy number in 10 is, 1 medium in 7 and 1 hard in 5. NOTES.md has the exact rules.
+
+| A number is weak if | Such as | If you ask for it with `--seed` |
+|-|-|-|
+| above easy, a second scrap suggests that a "during the reign of" scrap names the wrong ruler | medium no. 14 | `sheet` and `save` work as usual, but warn you |
+| the first blank's year would give the false scrap away, or show a contradiction with fewer scraps than the grade promises | easy no. 117 | with `--start`, they fill in no year, and tell you |
+| it's easy, and a scrap dates a ship, a building or an event 49 or more years after the first crowning | easy no. 562 | the same |
+
+Those messages go to standard error, and the exit code is still 0. `key` never warns.
+
+The program never chooses a weak number. Without `--seed`, `save` picks one that isn't weak. `class`
+passes over them silently, with or without `--start`. It does so even for the seed, which still names
+the files, so mark a sheet by the number at its foot.
+
+There are two limits. A weak number keeps its puzzle, so it can still be asked for. And subtler hints,
+such as those that take three scraps, aren't looked for.
 
 ## What's proved, and what's tested
 
@@ -125,6 +141,13 @@ failed (src/reckoning.stet). That check is **proved** to pass only if:
   answer.
 - A list is accepted only if it gives 1 to 200 pupils, and no folder is made for a list that's refused.
 
+### Proved of weak numbers
+- A number that's dealt or picked at random has passed the program's test for weakness at its grade
+  (src/weakness.stet), and every pupil who's dealt one can have a start.
+- Above easy, where that test finds no hinting pair, each "during the reign of" statement can be true
+  together with any one other, within the norms. Finding the pairs with a plain "before" or "after" is
+  only tested.
+
 ### Only tested
 The proofs stop at statements and years. They don't cover the English or the drawing, and they take
 `holds` and `compares` in src/facts.stet as the meaning of a statement.
@@ -156,11 +179,14 @@ The proofs stop at statements and years. They don't cover the English or the dra
 - That a start is written on the first blank and changes nothing else, and that it's left out only
   when it must be. The simulated pupil works that out for itself. Starts are pinned for 2,000 seeds of
   each grade.
-- That a class's list is read as it should be, that the later numbers are the ones that NOTES.md's
+- That the weak numbers are just those that NOTES.md says, and that `sheet` and `save` warn when they
+  should. The simulated pupil looks for the same hints in the sheets' English.
+- That a class's list is read as it should be, that its numbers are the ones that NOTES.md's
   rule 15 gives, and that different numbers make different puzzles. Three classes of 200 are pinned.
 - That a class's sheets and keys are those of `sheet` and `key` with just a name added, and that its
   answers agree with its keys and follow its sheets' blanks.
 - That a class's files print a page to a piece of paper, and that names fit and stay clear of other
   words. That's in Chromium too, with the fonts at hand. A name needs some font that has its letters.
-- That a crash, a power cut, a failing disk or a second run leaves no sheets that don't match.
+- That a crash, a power cut, a failing disk or a second run leaves no sheets that don't match,
+  and that replaced files keep their permissions.
 - The command line, saving, and the exit code when output is lost.
