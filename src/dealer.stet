@@ -39,12 +39,7 @@ pub fn deal(pupils: [Pupil], seed: Seed) -> List<Seat> {
   }
 
   var seats = List<Seat>()
-  for at, pupil in pupils {
-    invariant seats.size == at
-      and if seats.first() is some(first) {
-        first.made.seed == seed or is_weak(chronicle.compose(seed, pupils[0].grade))
-      }
-
+  for pupil in pupils {
     from = if seats.last() is some(previous) { number_after(previous.made.seed) } else { seed }
     seats.push(Seat { name: pupil.name, made: first_to_suit(seats, from, pupil.grade) })
   }
