@@ -1,34 +1,48 @@
 # Notes
 
-## Open questions about the spec
-None.
-
 ## Rules that must always hold
+
+### A puzzle
 1. The scraps on a sheet can't all be true.
 2. Take away the scrap that the key blames, and the rest agree. Take away any other, and they don't.
-3. Above the easiest grade, no two scraps alone contradict each other. At the hardest, no three do.
-   That's so even with the help of a year that's filled in.
+3. There are three grades. Above the easiest, no two scraps alone contradict each other. At the
+   hardest, no three do.
 4. The key is right: its timeline fits every scrap but the false one, and its two chains really
    clash and share only that scrap. Its pictures show the same years as its words.
 5. A scrap's words mean, in whole years, just what the program reasoned with.
-6. The sheet doesn't give the answer away, unless its number is weak (rule 20), and everything on it
-   can be read. Read by itself, with the order of the rulers and any year that's filled in, the false
-   scrap is one that could have been true on another sheet. How early or late a calendar year is
-   doesn't count, but how far it is from a year that's filled in does.
-7. The same seed and grade give the same puzzle in every later version, so a key always matches a
-   sheet that was printed earlier. That covers the kingdom, the scraps' letters and sentences, the
-   answer and the years. Sources, remarks, layout and the key's choice of chains may change. The
-   owner will make no more exceptions.
-8. A pupil may trust the order of the rulers, the sheet's rules for counting and a year that's filled
-   in, which are never the mistake. The answer is the same with or without assuming that things end
-   after they begin.
-9. There are three grades.
-10. The true scraps give every year that the sheet has a blank for.
-11. Above the easiest grade, no two scraps compare the same two dates. "During" compares its date
-    with both ends of the span, and a ruler's death and the next crowning are one date.
-12. Where two scraps on an easy sheet compare the same two dates, their wording doesn't tell which
-    is false. So neither says "in the same year". It doesn't count that the longer of two lengths is
-    the mistake slightly more often.
+6. The sheet doesn't give the answer away, except as rule 12 allows, and everything on it can be
+   read. Read by itself, with the order of the rulers, the false scrap is one that could have been
+   true on another sheet. How early or late a calendar year is doesn't count.
+7. The same seed and grade give the same puzzle in every later version, without exception, so a key
+   always matches a sheet that was printed earlier. That covers the kingdom, the scraps' letters and
+   sentences, the answer and the years. Sources, remarks, layout and the key's choice of chains may
+   change.
+8. A pupil may trust the order of the rulers and the sheet's rules for counting, which are never the
+   mistake. The answer is the same with or without assuming that things end after they begin.
+9. The true scraps give every year that the sheet has a blank for.
+10. Two scraps are **rivals** if they compare the same two dates. "During" compares its date with
+    both ends of the span, and a ruler's death and the next crowning are one date. Only an easy sheet
+    has rivals, and their wording doesn't tell which is false, so neither says "in the same year". It
+    doesn't count that the longer of two lengths is the mistake slightly more often.
+
+### Starts and weak numbers
+11. A **start** is the year that `--start` fills in. It's in the first blank, it's the year that the
+    key gives there, and a pupil may trust it. The same seed and grade always get the same start.
+    - Rules 3 and 6 hold even with its help, and how far a calendar year is from the start does count.
+      A sheet has no start if it would break either rule.
+    - Nor has an easy sheet on which any scrap gives a ship, a building or an event a calendar year 49
+      or more years after the true first crowning.
+    - It isn't a scrap, so it has no rivals, and a true scrap may give the same year.
+    - That year and the words about it are all that it adds to a sheet.
+12. The program never picks or deals a **weak** number, and only a weak number's sheet may hint at its
+    answer. A number is weak at a grade if its sheet can have no start, or has a **ruler hint**. Only a
+    sheet above easy can have one. It's a "during the reign of" scrap and one of these, whichever
+    scrap is false:
+    - a plain "before" or "after" that puts the same thing before a later ruler's death, or after an
+      earlier ruler's crowning. A death and the next crowning are one date.
+    - a scrap with which it can't fit the limits on a kingdom, below.
+
+### A class
 13. No two pupils in a class get the same puzzle, and no two within two places of each other have
     the same letter as their answer.
 14. A pupil's sheet, key and answers all belong to the puzzle of their grade and number. Apart from
@@ -42,20 +56,10 @@ None.
     can be read, whatever the names.
 17. A failure never leaves a class's sheets, even an earlier run's, beside answers or keys of the
     same seed that don't match them.
-18. A year that's filled in is in the first blank, and is the one that the key gives for it. A sheet
-    has no start if that year would break rule 3 or 6. Nor has an easy one on which any scrap gives a
-    ship, a building or an event a calendar year 49 or more years after the true first crowning. The
-    same seed and grade always get the same start.
-19. Apart from that year and the words about it, a sheet is the same with `--start` as without.
-20. The program never picks or deals a weak number. A number is weak at a grade if its sheet has a
-    hinting pair (rule 21), or can have no start (rule 18). So every pupil in a class can have one.
-21. Only a sheet above easy can have a hinting pair. It's a "during the reign of" scrap and one of
-    these, whichever scrap is false:
-    - a plain "before" or "after" that puts the same thing before a later ruler's death, or after an
-      earlier ruler's crowning. A death and the next crowning are one date.
-    - a scrap with which it can't fit the limits on a kingdom, below.
 
 ## Other rules that a user would notice
+
+### Scraps and pages
 - "During" includes the first year and the last. "Before" and "after" never mean in the same year.
   Something that runs from 400 to 410 lasts ten years. The sheet says all of this.
 - Every sheet has a scrap that places something during a reign.
@@ -64,31 +68,33 @@ None.
   puzzle, it's always a wrong number.
 - Each form of scrap is true at least as often as it's false, over many sheets. "In the same year"
   can appear at every grade, and is never false.
-- Every scrap, true or false, fits a kingdom where a reign lasts 12 to 27 years, a voyage 2 to 9 and
-  a building 6 to 20, and where nothing happens outside the rulers' time.
+- Every scrap, true or false, fits the limits on a kingdom: a reign lasts 12 to 27 years, a voyage 2
+  to 9 and a building 6 to 20, and nothing happens outside the rulers' time.
 - "At least" and "at most" give a multiple of five years, and "at most" never less than ten.
-- A page shrinks evenly to fit US Letter. On the screen it's the size of A4, whatever the window's.
 - A scrap's source and its remark in italics are only for color, and are no clue.
-- The same seed gives unrelated puzzles at different grades.
+- On the screen a page is the size of A4, whatever the window's.
+- A long name is set smaller, and a very long one narrower too. One in unusually wide letters may run
+  past the end of the Name line. Accents that are piled so high as to reach other words are cut off.
+
+### Seeds
 - A seed is a whole number from 0 to 2^63 - 1. A random one is below a million. For a class, it
   isn't weak at the first pupil's grade, so it's that pupil's number.
-- `save` makes its folder if it's missing, and replaces files of the same name. It saves the key
-  first, so a failure leaves no new sheet without one. It names the files once both are saved, and
-  keeps them even if it can't print that.
-- A file that's replaced keeps its permissions, and a symbolic link in its place is refused. A `class`
-  that fails may leave a hidden file, such as .class-7-sheets.draft, which keeps the sheets'
-  permissions for the next run.
+- The same seed gives unrelated puzzles at different grades.
+
+### Saving
+- `save` and `class` make their folder if it's missing, and replace files of the same name, but refuse
+  a symbolic link in a file's place. They print once every file is saved, and keep the files even if
+  they can't print.
+- `save` saves the key first, so a failure leaves no new sheet without one.
 - `class` removes the earlier sheets of its seed, and then saves the answers, the keys and the sheets.
-  So a failure may leave no sheets. It prints once all three are saved, and keeps them even if it
-  can't. Two runs that save in one folder take turns.
-- Wherever a class list ignores spaces, it also ignores every Unicode space separator (Zs), U+200B and
+  Two runs that save in one folder take turns.
+- A `class` that fails may leave a hidden file, such as .class-7-sheets.draft, which keeps the sheets'
+  permissions for the next run.
+
+### Class lists
+- Wherever a list ignores spaces, it also ignores every Unicode space separator (Zs), U+200B and
   U+FEFF. Inside a name they stay.
-- In a class list, a tab at the start of a line is an indent, unless just a grade follows. That's how
-  a spreadsheet writes a row whose name is missing, so it's a bad line.
-- In a class list, a line that isn't UTF-8 is a bad line. A bad line is named even if there are also
-  too many pupils. The control characters are U+0000 to U+001F and U+007F to U+009F.
-- A name is at the foot of its key, as it is on its sheet. A long one is set smaller, and a very long
-  one narrower too. One in unusually wide letters may run past the end of the Name line. Accents that
-  are piled so high as to reach other words are cut off.
-- The answers have ten pupils to a page.
-- A year that's filled in isn't a scrap, so under rule 11 a true scrap may give the same year.
+- A tab at the start of a line is an indent, unless just a grade follows. That's how a spreadsheet
+  writes a row whose name is missing, so it's a bad line.
+- A line that isn't UTF-8 is bad, and so is a name with a control character, which is U+0000 to U+001F
+  or U+007F to U+009F. A bad line is named even if there are also too many pupils.
