@@ -111,54 +111,18 @@ test "hard puzzle no. 7 is still the same" {
     """
 }
 
-// The pinned seeds that rule 7's last exception let have new puzzles. Don't add to them.
-fn excepted(grade: Grade) -> List<Seed> {
-  match grade {
-    :easy => [
-      325, 441, 461, 535, 538, 545, 557, 636, 663, 667, 856, 973, 990, 1252, 1301, 1307, 1359, 1373,
-      1520, 1587, 1606, 1747, 1846, 999_780, 999_983,
-    ]
-    :medium => [
-      11, 46, 104, 149, 171, 179, 204, 209, 227, 281, 347, 405, 438, 439, 451, 490, 499, 502, 505,
-      508, 514, 520, 554, 583, 632, 678, 711, 748, 800, 802, 804, 823, 846, 920, 921, 938, 943, 966,
-      1018, 1030, 1117, 1121, 1192, 1194, 1201, 1309, 1314, 1317, 1318, 1366, 1376, 1384, 1434,
-      1461, 1471, 1552, 1561, 1640, 1646, 1651, 1652, 1660, 1662, 1664, 1729, 1738, 1775, 1819,
-      1822, 1843, 1860, 1862, 1866, 1881, 1896, 1900, 1933, 1945, 1988, 999_547, 999_561, 999_567,
-      999_648, 999_655, 999_666, 999_673, 999_674, 999_709, 999_776, 999_803, 999_805, 999_816,
-      999_842, 999_892, 999_920, 999_942, 9_223_372_036_854_775_724, 9_223_372_036_854_775_769,
-      9_223_372_036_854_775_790, 9_223_372_036_854_775_794,
-    ]
-    :hard => [
-      53, 277, 305, 448, 485, 716, 744, 783, 844, 937, 963, 968, 1224, 1271, 1452, 1550, 1562, 1588,
-      1613, 1673, 1814, 1817, 999_515, 999_661, 999_699, 999_826, 999_853, 999_864, 999_883,
-      999_924, 999_935, 999_978, 9_223_372_036_854_775_748, 9_223_372_036_854_775_765,
-    ]
-  }
-}
-
-fn fingerprint_of_rest(seeds: [Seed], grade: Grade) -> Text {
-  left_out = excepted(grade)
-  fingerprint(seeds.filter(seed => not left_out.has(seed)), grade)
-}
-
 // A change to a rare turn of the search alters only a few puzzles, so it takes many to notice it.
 // These are the first numbers, the last that a random puzzle can have, and the last of all.
-test fingerprint_of_rest {
-  seeds_from(0, 2000), :easy                     => "ab3d7c9d0f187e49"
-  seeds_from(999_500, 500), :easy                => "aacc39a09c8233fd"
-  seeds_from(Int.max_value() - 99, 100), :easy   => "9a3d0b64ac705db0"
-  seeds_from(0, 2000), :medium                   => "75bd82b15c855ac4"
-  seeds_from(999_500, 500), :medium              => "6ab622d7b38a6b07"
-  seeds_from(Int.max_value() - 99, 100), :medium => "f65a8470dd98cc5f"
-  seeds_from(0, 2000), :hard                     => "09569f05a21cea4e"
-  seeds_from(999_500, 500), :hard                => "6da56a8be69fbb30"
-  seeds_from(Int.max_value() - 99, 100), :hard   => "ac7e9a63f26f7017"
-}
-
 test fingerprint {
-  excepted(:easy), :easy     => "419a9f1146c70432"
-  excepted(:medium), :medium => "c07a33939db03a0d"
-  excepted(:hard), :hard     => "5de80412fa990f26"
+  seeds_from(0, 2000), :easy                     => "d9b9434a4eafa832"
+  seeds_from(999_500, 500), :easy                => "c0439986a00fdf61"
+  seeds_from(Int.max_value() - 99, 100), :easy   => "9a3d0b64ac705db0"
+  seeds_from(0, 2000), :medium                   => "be4ead5de4709702"
+  seeds_from(999_500, 500), :medium              => "1036fba8ce402be5"
+  seeds_from(Int.max_value() - 99, 100), :medium => "32133d7c4ec65faa"
+  seeds_from(0, 2000), :hard                     => "c85a653b9aec6221"
+  seeds_from(999_500, 500), :hard                => "2c5c39392ba2c2bc"
+  seeds_from(Int.max_value() - 99, 100), :hard   => "841df8a39098b6fe"
 }
 
 // The class is as large as one can be, and has runs of each grade.
