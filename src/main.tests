@@ -103,8 +103,9 @@ test "no sheet is saved if its key can't be" with scenarios {
 }
 
 test "save exits with 1 if it can't write" with scenarios {
+  options = each("", "--seed 0")
   with_tool(() => {
-    outcome = run_command("save taken")
+    outcome = run_command("save taken {options}")
     expect outcome.exit_code == 1 and outcome.stdout == "" and outcome.stderr.contains("taken")
   })
 }
@@ -131,6 +132,7 @@ test "a wrong command line exits with 2" with scenarios {
       "class out",
       "sheet -s x",
       "sheet --seed=-1",
+      "key --seed=-1",
       "sheet --seed 9223372036854775808",
       "sheet -s 1 -g brutal",
       "sheet --seed 7 --start 613",
@@ -219,12 +221,22 @@ test "class takes the longest names and the highest seed" with scenarios {
   })
 }
 
+test "a class's numbers go round to 0 after the highest" with scenarios {
+  seed = Int.max_value() - 999
+  with_tool(() => {
+    write_file("set/class-{seed}-sheets.html", "old")
+    expect run_class("Ada: easy\nBen\nCleo: medium\n", "-s {seed} -g hard --start")
+      == report_of(seed, ["Ada: easy no. {seed}", "Ben: hard no. 0", "Cleo: medium no. 1000"])
+  })
+}
+
 test "class exits with 2 for a bad list or none, and doesn't even make the folder" with scenarios {
   crowd = List.filled_by(201, at => "P{at + 1}\n").join("")
   with_tool(() => {
     for (list, complaint) in [
       (Text("Ada: easy\n\nBen: tricky\n: hard\n"), "line 3 "),
       ("Ada\n{"W".repeat(41)}\n", "line 2 "),
+      (Text("Ada\n\nB\u{7}en\n"), "line 3 "),
       (Text("\n  \n"), "no pupils"),
       (crowd, "more than 200 pupils"),
     ] {
@@ -232,8 +244,11 @@ test "class exits with 2 for a bad list or none, and doesn't even make the folde
       expect outcome.exit_code == 2 and outcome.stdout == "" and outcome.stderr.contains(complaint)
     }
 
-    outcome = run_command("class set lost.txt")
-    expect outcome.exit_code == 2 and outcome.stdout == "" and outcome.stderr.contains("lost.txt")
+    for options in ["", "--seed 7"] {
+      outcome = run_command("class set lost.txt {options}")
+      expect outcome.exit_code == 2 and outcome.stdout == "" and outcome.stderr.contains("lost.txt")
+    }
+
     expect not main_host().run_function(() => io.exists("set"))
   })
 }
@@ -355,7 +370,8 @@ test "no sheets are left if the answers or the keys can't be saved" with scenari
     write_file("set/class-7-sheets.html", "old")
     write_file("set/class-7-{part}.html/in-the-way", "")
     outcome = run_class("Ada", "-s 7")
-    expect outcome.exit_code == 1 and outcome.stdout == "" and outcome.stderr.contains(part)
+    expect outcome.exit_code == 1 and outcome.stdout == ""
+    expect outcome.stderr.contains("class-7-{part}.html")
     expect class_file(7, "sheets") is none
   })
 }
@@ -557,7 +573,7 @@ test "a random class's seed isn't weak at the first pupil's grade, so it's their
 }
 
 test "a start never moves from the first blank, which would point to the mistake" with scenarios {
-  (grade, seed) = each(("easy", 117), ("easy", 219), ("medium", 347), ("hard", 58))
+  (grade, seed) = each(("easy", 117), ("easy", 219), ("easy", 562), ("medium", 347), ("hard", 58))
   (name, choice) = ("{grade}-{seed}", "--seed {seed} --grade {grade}")
   with_tool(() => {
     outcome = run_command("save puzzles {choice} --start")
@@ -608,5 +624,15 @@ test "an easy number with a year that's far from the start gets none, and isn't 
     expect plain.stderr == ""
     expect run_class("Ada\nBen\nCleo\n", "--seed 562 --grade easy")
       == report_of(562, ["Ada: easy no. 1562", "Ben: easy no. 2562", "Cleo: easy no. 3562"])
+  })
+}
+
+test "a number that's weak in both ways gets both warnings" with scenarios {
+  notice = "historian: hard no. 185 has no year filled in, since it would give too much away\n"
+  with_tool(() => {
+    expect run_command("save class/7b -s 185 -g hard --start") == CommandResult {
+      stdout: "saved hard-185-key.svg\nsaved hard-185-sheet.svg\n",
+      stderr: warning_about("hard no. 185") + notice,
+    }
   })
 }
