@@ -3,6 +3,7 @@ import io
 import ./answers
 import ./booklet
 import ./chronicle { Chronicle, Seed }
+import ./class_files { ClassFiles }
 import ./dealer { Seat }
 import ./key
 import ./puzzle { Grade }
@@ -86,20 +87,20 @@ fn sheet_of(made: Chronicle, wants_start: Bool) -> Text {
   sheet.draw(made.realm, made.scraps, made.reference(), start_for(made, wants_start))
 }
 
+fn saving_report(names: [Text]) -> Text { names.map(name => "saved {name}\n").join("") }
+
 // The files are named for the puzzle, so a sheet never sits beside another puzzle's key. The key
 // comes first, so that a failure leaves no sheet without one. The report comes last, so that losing
 // it costs no page.
-fn save(folder: Path, seed: Seed, grade: Grade, wants_start: Bool) {
-  made = chronicle.compose(seed, grade)
+fn save(folder: Path, choice: SaveChoice) {
+  made = chronicle.compose(choice.seed else random_seed(choice.grade), choice.grade)
+  stem = "{choice.grade.name}-{made.seed}"
+  (key_name, sheet_name) = ("{stem}-key.svg", "{stem}-sheet.svg")
   io.make_folders(folder)
-  var report = ""
-  for (part, page) in [("key", key.draw(made)), ("sheet", sheet_of(made, wants_start))] {
-    name = "{grade.name}-{seed}-{part}.svg"
-    io.save("{folder}/{name}", page)
-    report.add("saved {name}\n")
-  }
-
-  io.write_stdout(report)
+  (key_page, sheet_page) = (key.draw(made), sheet_of(made, choice.start))
+  io.save("{folder}/{key_name}", key_page)
+  io.save("{folder}/{sheet_name}", sheet_page)
+  io.write_stdout(saving_report([key_name, sheet_name]))
 }
 
 // This is kept apart from a failure to write, which has another exit code.
@@ -110,7 +111,7 @@ fn read_pupils(list: Path, usual: Grade) -> List<roster.Pupil> {
   roster.read(bytes, usual)
 }
 
-fn class_files(seats: [Seat], seed: Seed, wants_start: Bool) -> List<(Text, Text)> {
+fn draw_class(seats: [Seat], seed: Seed, wants_start: Bool) -> ClassFiles {
   reference = "class no. {seed}"
   keys = seats.map(seat => key.draw_for(seat.name, seat.made))
   sheets = seats.map(seat => {
@@ -118,74 +119,37 @@ fn class_files(seats: [Seat], seed: Seed, wants_start: Bool) -> List<(Text, Text
     sheet.draw_for(seat.name, seat.made.realm, seat.made.scraps, seat.made.reference(), chosen)
   })
 
-  [
-    ("answers", booklet.bind("Answers for {reference}", answers.draw(seats, reference))),
-    ("keys", booklet.bind("Keys for {reference}", keys)),
-    ("sheets", booklet.bind("Sheets for {reference}", sheets)),
-  ]
-}
-
-fn class_file_name(seed: Seed, part: Str) -> Text { "class-{seed}-{part}.html" }
-
-// Leaves the file's permissions on an empty `draft`, where even a later run will find them.
-fn remove_to_replace(path: Path, draft: Path) {
-  claim if succeeds { io.remove(path, _) returned _ }
-
-  if io.exists(path) {
-    // Opening it refuses what saving would, such as a folder or a file that's only for reading.
-    _ = io.open_to_write(path, create: false)
-    io.remove(draft)
-    io.stage(path, "", at: draft)
+  ClassFiles {
+    answers: booklet.bind("Answers for {reference}", answers.draw(seats, reference)),
+    keys: booklet.bind("Keys for {reference}", keys),
+    sheets: booklet.bind("Sheets for {reference}", sheets),
   }
-
-  io.remove(path)
 }
 
-// Another list gives the same names to other puzzles. So earlier sheets go first and the new ones
-// come last, and a failure leaves no sheets beside answers or keys that don't match them.
-fn save_class(folder: Path, list: Path, asked: Seed?, usual: Grade, wants_start: Bool) {
+fn seating_report(seats: [Seat]) -> Text {
+  seats
+    .map(seat => "{seat.name}: {seat.made.puzzle.draft.grade.name} no. {seat.made.seed}\n")
+    .join("")
+}
+
+fn save_class(folder: Path, list: Path, choice: ClassChoice) {
   claim before io.make_folders(_) { read_pupils returned _ }
-  claim before io.save(_, _, _) { io.lock returned _ and remove_to_replace returned _ }
 
-  pupils = read_pupils(list, usual)
-  seed = asked else random_seed(pupils[0].grade)
+  pupils = read_pupils(list, choice.grade)
+  seed = choice.seed else random_seed(pupils[0].grade)
   seats = dealer.deal(pupils, seed)
-  var report = ""
-  for seat in seats {
-    report.add("{seat.name}: {seat.made.puzzle.draft.grade.name} no. {seat.made.seed}\n")
-  }
-
-  files = class_files(seats, seed, wants_start)
-  io.make_folders(folder)
-  _lock = io.lock("{folder}/")
-  sheets: Path = "{folder}/{class_file_name(seed, "sheets")}"
-  draft: Path = "{folder}/.class-{seed}-sheets.draft"
-  remove_to_replace(sheets, draft)
-  if io.exists(draft) { io.save(draft, "") }  // A run that failed may have left its sheets there.
-  for (part, contents) in files {
-    name = class_file_name(seed, part)
-    if part == "sheets" {
-      io.save(draft, contents)
-      io.rename(draft, sheets)
-    } else {
-      io.save("{folder}/{name}", contents)
-    }
-
-    report.add("saved {name}\n")
-  }
-
-  io.write_stdout(report)
+  class_files.save(draw_class(seats, seed, choice.start), folder, seed, names => {
+    io.write_stdout(seating_report(seats) + saving_report(names))
+  })
 }
 
 fn run(command: Command) {
   match command {
-    :save(folder, choice) =>
-      save(folder.path(), choice.seed else random_seed(choice.grade), choice.grade, choice.start)
+    :save(folder, choice) => save(folder.path(), choice)
     :sheet(choice) =>
       io.write_stdout(sheet_of(chronicle.compose(choice.seed, choice.grade), choice.start))
     :key(choice) => io.write_stdout(key.draw(chronicle.compose(choice.seed, choice.grade)))
-    :class(folder, list, choice) =>
-      save_class(folder.path(), list.path(), choice.seed, choice.grade, choice.start)
+    :class(folder, list, choice) => save_class(folder.path(), list.path(), choice)
   }
 }
 
