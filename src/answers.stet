@@ -3,6 +3,7 @@ import markup
 import ./dealer { Seat }
 import ./key
 import ./kingdom { Subject }
+import ./letterhead
 import ./nameplate
 import ./sheet
 import ./svg { Pen, faded, margin, red, right }
@@ -28,7 +29,7 @@ pub fn draw(seats: [Seat], reference: Str) -> List<Html> {
     ]
     for at, seat in some_seats { parts.push(draw_seat(seat, first_top + at * seat_height)) }
     place = "{reference}, page {pages.size + 1} of {count}"
-    parts.push(sheet.footer(place))
+    parts.push(letterhead.footer(place))
     pages.push(svg.page("Answers for {place}", parts))
   }
 

@@ -16,11 +16,11 @@ test "a pupil's answers are those of their key, laid out as their sheet's blanks
   grade: Grade,
 ) {
   made = compose(seed, grade)
-  key_page = key.draw(made)
+  key_page = key.draw(made).xml()
   said = texts(key_page)
   years = Map.of(groups(key_page, "subject"), row => (texts(row)[0], texts(row)[1..].join(" to ")))
   chains = groups(key_page, "chain").map(chain => texts(chain)[0].replace("scraps ", ""))
-  blanks = blanks_on(sheet.draw(made.realm, made.scraps, made.reference()))
+  blanks = blanks_on(sheet.draw(made.handout()).xml())
   expected: List<Text> = [
     "Ada",
     "{capitalized(grade.name)} puzzle no. {seed}",

@@ -138,3 +138,10 @@ fn topic(realm: Kingdom, fact: Fact, style: Style) -> Kind {
 pub fn Chronicle.reference(self) -> Text { "{@puzzle.draft.grade.name} puzzle no. {@seed}" }
 
 pub fn Chronicle.mistake(self) -> Scrap { @scraps[@puzzle.draft.culprit] }
+
+// What a pupil's sheet is drawn from. It leaves out the puzzle, which knows the culprit.
+pub data Handout { realm: read Kingdom, scraps: [Scrap], reference: Text }
+
+pub fn Chronicle.handout(self) -> Handout {
+  Handout { realm: @realm, scraps: @scraps, reference: @reference() }
+}

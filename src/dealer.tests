@@ -21,7 +21,7 @@ test number_after {
 }
 
 fn letter_on_key(number: Seed, grade: Grade) -> Text {
-  find_line(key.draw(chronicle.compose(number, grade)), "The mistake is scrap *.")[0]
+  find_line(key.draw(chronicle.compose(number, grade)).xml(), "The mistake is scrap *.")[0]
 }
 
 // Follows the ticket's words, as a teacher could with the sheet and key commands.

@@ -3,9 +3,9 @@ import markup
 import ./chronicle { Chronicle }
 import ./facts { Date }
 import ./kingdom { Kind, Kingdom, Subject }
+import ./letterhead
 import ./nameplate
 import ./reckoning { Reckoning, Stop }
-import ./sheet
 import ./svg { Pen, center, faded, ink, margin, red, right }
 import ./wording { capitalized }
 
@@ -15,20 +15,15 @@ const body = Pen { size: 14 }
 const timeline_top = 208
 const bottom = 1066
 
-pub fn draw(made: Chronicle) -> Text { page(made, "").xml() }
-
-pub fn draw_for(name: Str, made: Chronicle) -> Html {
-  page(made, nameplate.draw(margin, 1094, name))
-}
-
-fn page(made: Chronicle, name: Html) -> Html {
+// `name` is the pupil's, and goes at the foot.
+pub fn draw(made: Chronicle, name: Str? = none) -> Html {
   reckonings = reckonings_of(made)
   subject_count = made.realm.subjects.size
   stop_height = stop_height_for(subject_count, reckonings.map(it => it.stops.size))
   subject_height = stop_height * 2 / 3
 
   var parts: List<Html> = [
-    sheet.heading("Key to the One Mistake", made.realm),
+    letterhead.heading("Key to the One Mistake", made.realm),
     draw_verdict(made),
     draw_timeline(made, subject_height),
   ]
@@ -42,8 +37,8 @@ fn page(made: Chronicle, name: Html) -> Html {
   moral =
     "Only {letter} is in both chains. Take away any other scrap, and one of them still clashes."
   parts.push(svg.text(center, top + 6, moral, Pen { ..heading, size: 15, anchor: :middle }))
-  parts.push(name)
-  parts.push(sheet.footer(made.reference()))
+  if name is some(it) { parts.push(nameplate.draw(margin, 1094, it)) }
+  parts.push(letterhead.footer(made.reference()))
   svg.page("Key to {made.reference()}", parts)
 }
 

@@ -23,7 +23,7 @@ test "the reasoning stays clear of the pictures, and the verdict inside its box"
 
 test "a key draws every subject and both chains" (seed: Seed, grade: Grade) {
   made = compose(seed, grade)
-  page = draw(made)
+  page = draw(made).xml()
   expect page.count(`<g class="subject">`) == made.realm.subjects.size
   expect page.count(`<g class="chain">`) == 2
 }

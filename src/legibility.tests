@@ -212,21 +212,20 @@ test "no words are hidden, or run into each other or off their scrap, their box 
   (grade, first) = (each(Grade.all), each(0..5) * 100)
   for seed in first..first + 100 {
     made = compose(seed, grade)
-    faults = faults_in_sheet(sheet.draw(made.realm, made.scraps, made.reference()))
-      + faults_in_key(key.draw(made))
+    faults = faults_in_sheet(sheet.draw(made.handout()).xml()) + faults_in_key(key.draw(made).xml())
     expect faults.map(fault => "{made.reference()}: {fault}") == []
   }
 }
 
 test "the longest number fits at the foot of both pages" {
   made = compose(Int.max_value(), each(Grade.all))
-  expect faults_in_sheet(sheet.draw(made.realm, made.scraps, made.reference())) == []
-  expect faults_in_key(key.draw(made)) == []
+  expect faults_in_sheet(sheet.draw(made.handout()).xml()) == []
+  expect faults_in_key(key.draw(made).xml()) == []
 }
 
 test "a year of four digits fits in the first blank, and so do the words about it" {
   made = compose(each(0..20), each(Grade.all))
-  expect faults_in_sheet(sheet.draw(made.realm, made.scraps, made.reference(), 1008)) == []
+  expect faults_in_sheet(sheet.draw(made.handout(), 1008).xml()) == []
 }
 
 fn is_dark(color: Str) -> Bool {
@@ -236,7 +235,7 @@ fn is_dark(color: Str) -> Bool {
 
 test "words are dark on pale paper, or pale on a dark badge" (seed: Seed, grade: Grade) {
   made = compose(seed, grade)
-  for page in [sheet.draw(made.realm, made.scraps, made.reference()), key.draw(made)] {
+  for page in [sheet.draw(made.handout()).xml(), key.draw(made).xml()] {
     papers =
       marks(ungrouped(page), "rect") + groups(page, "scrap").flat_map(it => marks(it, "polygon"))
     expect papers.all(it => not is_dark(it.get("fill")))
@@ -274,8 +273,8 @@ test "a sheet and a key keep a space clear for the pupil's name" {
   (grade, first) = (each(Grade.all), each(0, Int.max_value() - 99))
   for seed in first..=first + 99 {
     made = compose(seed, grade)
-    pupils = sheet.draw_for("Ada", made.realm, made.scraps, made.reference())
-    for page in [ungrouped(pupils.text()), Text(key.draw_for("Ada", made).text())] {
+    pupils = sheet.draw(made.handout(), name: "Ada")
+    for page in [ungrouped(pupils.text()), Text(key.draw(made, "Ada").text())] {
       [space] = name_areas(page) else panic("a page has one name")
       rest = without_names(page)
       expect space.is_inside(printable)

@@ -84,7 +84,7 @@ fn sheet_of(made: Chronicle, wants_start: Bool) -> Text {
     warn_about(made, "is weak, since its scraps hint at the answer")
   }
 
-  sheet.draw(made.realm, made.scraps, made.reference(), start_for(made, wants_start))
+  sheet.draw(made.handout(), start_for(made, wants_start)).xml()
 }
 
 fn saving_report(names: [Text]) -> Text { names.map(name => "saved {name}\n").join("") }
@@ -97,7 +97,7 @@ fn save(folder: Path, choice: SaveChoice) {
   stem = "{choice.grade.name}-{made.seed}"
   (key_name, sheet_name) = ("{stem}-key.svg", "{stem}-sheet.svg")
   io.make_folders(folder)
-  (key_page, sheet_page) = (key.draw(made), sheet_of(made, choice.start))
+  (key_page, sheet_page) = (key.draw(made).xml(), sheet_of(made, choice.start))
   io.save("{folder}/{key_name}", key_page)
   io.save("{folder}/{sheet_name}", sheet_page)
   io.write_stdout(saving_report([key_name, sheet_name]))
@@ -113,12 +113,9 @@ fn read_pupils(list: Path, usual: Grade) -> List<roster.Pupil> {
 
 fn draw_class(seats: [Seat], seed: Seed, wants_start: Bool) -> ClassFiles {
   reference = "class no. {seed}"
-  keys = seats.map(seat => key.draw_for(seat.name, seat.made))
-  sheets = seats.map(seat => {
-    chosen = start_for(seat.made, wants_start)
-    sheet.draw_for(seat.name, seat.made.realm, seat.made.scraps, seat.made.reference(), chosen)
-  })
-
+  keys = seats.map(seat => key.draw(seat.made, seat.name))
+  sheets =
+    seats.map(seat => sheet.draw(seat.made.handout(), start_for(seat.made, wants_start), seat.name))
   ClassFiles {
     answers: booklet.bind("Answers for {reference}", answers.draw(seats, reference)),
     keys: booklet.bind("Keys for {reference}", keys),
@@ -148,7 +145,7 @@ fn run(command: Command) {
     :save(folder, choice) => save(folder.path(), choice)
     :sheet(choice) =>
       io.write_stdout(sheet_of(chronicle.compose(choice.seed, choice.grade), choice.start))
-    :key(choice) => io.write_stdout(key.draw(chronicle.compose(choice.seed, choice.grade)))
+    :key(choice) => io.write_stdout(key.draw(chronicle.compose(choice.seed, choice.grade)).xml())
     :class(folder, list, choice) => save_class(folder.path(), list.path(), choice)
   }
 }

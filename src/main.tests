@@ -14,7 +14,7 @@ test "sheet prints the chosen puzzle, which is medium by default" with scenarios
   made = chronicle.compose(7, grade)
   with_tool(() => {
     expect run_command("sheet --seed 7 --grade {grade.name}")
-      == CommandResult { stdout: sheet.draw(made.realm, made.scraps, made.reference()) }
+      == CommandResult { stdout: sheet.draw(made.handout()).xml() }
     expect run_command("sheet -s 0").stdout.contains("Medium puzzle no. 0")
   })
 }
@@ -23,7 +23,7 @@ test "key prints the key to the same puzzle" with scenarios {
   grade = each(Grade.all)
   with_tool(() => {
     expect run_command("key -s 7 -g {grade.name}")
-      == CommandResult { stdout: key.draw(chronicle.compose(7, grade)) }
+      == CommandResult { stdout: key.draw(chronicle.compose(7, grade)).xml() }
     expect run_command("key -s 0").stdout.contains("Medium puzzle no. 0")
   })
 }
@@ -513,7 +513,7 @@ test "a number with a hinting pair can be asked for, but only key is silent abou
     with scenarios {
   seed = each(14, 371)
   made = chronicle.compose(seed, :medium)
-  (page, key_page) = (sheet.draw(made.realm, made.scraps, made.reference()), key.draw(made))
+  (page, key_page) = (sheet.draw(made.handout()).xml(), key.draw(made).xml())
   (name, warning) = ("medium-{seed}", warning_about("medium no. {seed}"))
   with_tool(() => {
     expect run_command("save puzzles --seed {seed} --grade medium")

@@ -36,10 +36,9 @@ test "a pupil's sheet and key have their name, and are otherwise the usual ones"
   grade: Grade,
 ) {
   made = compose(seed, grade)
-  (realm, scraps, reference) = (made.realm, made.scraps, made.reference())
   for (named, plain) in [
-    (sheet.draw_for("Zoë", realm, scraps, reference), sheet.draw(realm, scraps, reference)),
-    (key.draw_for("Zoë", made), key.draw(made)),
+    (sheet.draw(made.handout(), name: "Zoë"), sheet.draw(made.handout()).xml()),
+    (key.draw(made, "Zoë"), key.draw(made).xml()),
   ] {
     lines = named.text().lines()
     expect lines.count(line => line.ends_with(">Zoë</text>")) == 1

@@ -174,7 +174,7 @@ pub fn Reading.is_same_date(self, a: Str, b: Str) -> Bool {
 
 pub fn pages(seed: Seed, grade: Grade) -> (Reading, Text) {
   made = compose(seed, grade)
-  (read_sheet(sheet.draw(made.realm, made.scraps, made.reference())), key.draw(made))
+  (read_sheet(sheet.draw(made.handout()).xml()), key.draw(made).xml())
 }
 
 test "the pupil blames the same scrap as the key, and no other" (
@@ -239,7 +239,7 @@ test "two scraps on an easy sheet compare the same two dates, and none do on a h
   (grade, first) = (each(Grade.all), each(0..5) * 100)
   for seed in first..first + 100 {
     made = compose(seed, grade)
-    rivals = read_sheet(sheet.draw(made.realm, made.scraps, made.reference())).rivals()
+    rivals = read_sheet(sheet.draw(made.handout()).xml()).rivals()
     if grade == :easy {
       expect rivals.size == 1
     } else {
@@ -414,7 +414,7 @@ pub fn finds_weak(seed: Seed, grade: Grade) -> Bool {
 
 fn check_start(seed: Seed, grade: Grade) {
   made = compose(seed, grade)
-  blanks = blanks_in(sheet.draw(made.realm, made.scraps, made.reference(), start.choose(made)))
+  blanks = blanks_in(sheet.draw(made.handout(), start.choose(made)).xml())
   expect blanks[0] == (safe_start(seed, grade) else "")
   expect blanks[1..].all(blank => blank == "")
 }

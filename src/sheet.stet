@@ -1,11 +1,12 @@
-// The pupil's page. It never looks at the answer.
+// The pupil's page. It's drawn from a Handout, so it can't see which scrap is false.
 import markup
 import random
-import ./chronicle { Scrap }
+import ./chronicle { Handout, Scrap }
 import ./dice { pick }
 import ./kingdom { Kingdom, Subject }
+import ./letterhead
 import ./nameplate
-import ./svg { Pen, center, faded, margin, red, right }
+import ./svg { Pen, faded, margin, red, right }
 import ./wording { capitalized }
 
 pub const columns = 3
@@ -18,47 +19,20 @@ const blanks_top = 936
 
 const body = Pen { size: 14 }
 
-// `start` is a year to write in the first blank.
-pub fn draw(realm: Kingdom, scraps: [Scrap], reference: Str, start: Int? = none) -> Text {
-  page(realm, scraps, reference, start, "").xml()
-}
-
-pub fn draw_for(
-  name: Str,
-  realm: Kingdom,
-  scraps: [Scrap],
-  reference: Str,
-  start: Int? = none,
-) -> Html {
-  page(realm, scraps, reference, start, nameplate.draw(margin + 42, 1093, name))
-}
-
-fn page(realm: Kingdom, scraps: [Scrap], reference: Str, start: Int?, name: Html) -> Html {
+// `start` is a year to write in the first blank, and `name` goes on the Name line.
+pub fn draw(handout: Handout, start: Int? = none, name: Str? = none) -> Html {
+  Handout { realm, scraps, reference } = handout
   task = "A historian copied out these {scraps.size} scraps, and made one mistake. They cannot all be true, but take away the right one and the rest agree. Which is it? Look for chains of scraps whose dates clash. The mistake is in every one."
   svg.page("The Historian’s One Mistake: {reference}", [
-    heading("The Historian’s One Mistake", realm),
+    letterhead.heading("The Historian’s One Mistake", realm),
     svg.paragraph(margin, 120, body.wrap(task, right - margin), body),
     draw_certainties(realm),
     draw_scraps(scraps),
     draw_blanks(realm, start),
     draw_answer_line(),
-    name,
-    footer(reference),
+    name.map(it => nameplate.draw(margin + 42, 1093, it)) else "",
+    letterhead.footer(reference),
   ])
-}
-
-pub fn heading(title: Str, realm: Kingdom) -> Html {
-  subtitle = "Scraps from the Chronicle of {realm.name}"
-  Html.join([
-    svg.text(center, 66, title, Pen { size: 32, color: red, anchor: :middle }),
-    svg.text(center, 91, subtitle, Pen { size: 17, face: :italic, color: faded, anchor: :middle }),
-    svg.line(margin, 86, center - 170, 86, svg.rule),
-    svg.line(center + 170, 86, right, 86, svg.rule),
-  ])
-}
-
-pub fn footer(reference: Str) -> Html {
-  svg.text(right, 1094, capitalized(reference), Pen { size: 11, color: faded, anchor: :end })
 }
 
 fn draw_certainties(realm: Kingdom) -> Html {

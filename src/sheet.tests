@@ -1,4 +1,4 @@
-import ./chronicle { Chronicle, Seed, compose }
+import ./chronicle { Seed, compose }
 import ./printed { black, groups, marks, texts, ungrouped }
 import ./puzzle { Grade }
 
@@ -20,12 +20,10 @@ test "the longest sentence that there could be fits too" {
 }
 
 test "the sheet is the same whatever the true years are" (seed: Seed, grade: Grade) {
-  chronicle = compose(seed, grade)
-  expect draw(Kingdom { ..chronicle.realm, years: [] }, chronicle.scraps, "")
-    == draw(chronicle.realm, chronicle.scraps, "")
+  made = compose(seed, grade)
+  undated = Kingdom { ..made.realm, years: [] }
+  expect draw(Handout { ..made.handout(), realm: undated }).xml() == draw(made.handout()).xml()
 }
-
-fn page_of(made: Chronicle) -> Text { draw(made.realm, made.scraps, made.reference()) }
 
 // The rules for counting are spelled out here because they have to say what `facts.holds` does.
 // Listing every word also shows that there's no hint of the answer.
@@ -53,7 +51,7 @@ test "around its scraps, a sheet says just this" (seed: Seed, grade: Grade) {
     "Name",
     "{capitalized(grade.name)} puzzle no. {seed}",
   ]
-  expect texts(ungrouped(page_of(made))).join(" ") == expected.join(" ")
+  expect texts(ungrouped(draw(made.handout()).xml())).join(" ") == expected.join(" ")
 }
 
 test "each scrap is printed whole, under the next letter, with nothing added" (
@@ -61,7 +59,7 @@ test "each scrap is printed whole, under the next letter, with nothing added" (
   grade: Grade,
 ) {
   made = compose(seed, grade)
-  drawn = groups(page_of(made), "scrap")
+  drawn = groups(draw(made.handout()).xml(), "scrap")
   expect drawn.size == made.scraps.size
   for at, scrap in made.scraps {
     expect scrap.letter == "ABCDEFGHIJKLMNOPQR"[at..at + 1]
@@ -89,7 +87,7 @@ fn line_with(page: Str, name: Str) -> Text {
 
 test "an event has one blank, and anything that lasts has two" (seed: Seed, grade: Grade) {
   made = compose(seed, grade)
-  page = ungrouped(page_of(made))
+  page = ungrouped(draw(made.handout()).xml())
   for row in made.realm.subjects.chunks(3) {
     expected = row.map(it => {
       capitalized(it.name) + if it.kind is :event(_) { " ___" } else { " ___ to ___" }
@@ -101,8 +99,8 @@ test "an event has one blank, and anything that lasts has two" (seed: Seed, grad
 
 test "a start adds just its year and the words about it" (seed: Seed, grade: Grade) {
   made = compose(seed, grade)
-  plain = page_of(made).lines().map(line => Text(line))
-  page = draw(made.realm, made.scraps, made.reference(), 123)
+  plain = draw(made.handout()).xml().lines().map(line => Text(line))
+  page = draw(made.handout(), 123).xml()
   added = page.lines().filter(line => not plain.has(line))
   expect page.lines().filter(line => plain.has(line)).join("\n") == plain.join("\n")
   expect added.map(line => texts(line)) == [["One year is filled in. You may trust it."], ["123"]]

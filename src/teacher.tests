@@ -13,7 +13,7 @@ fn after_label(page: Str, label: Str) -> Text {
 
 test "around its pictures, a key says just this" (seed: Seed, grade: Grade) {
   made = compose(seed, grade)
-  page = key.draw(made)
+  page = key.draw(made).xml()
   culprit = made.scraps[made.puzzle.draft.culprit]
   expected: List<Text> = [
     "Key to the One Mistake",
@@ -51,7 +51,7 @@ fn read_axis(page: Str) -> Map<Int, Int> {
 }
 
 test "the timeline's grid lines stand on its labeled years" (seed: Seed, grade: Grade) {
-  frame = ungrouped(key.draw(compose(seed, grade)))
+  frame = ungrouped(key.draw(compose(seed, grade)).xml())
   grid = marks(frame, "line").filter(it => it.number("y2") - it.number("y1") > 5)
   labels = marks(frame, "text").filter(it => it.words.to_int() is not none)
   expect grid.map(it => (it.number("x1"), it.number("x2")))
@@ -80,7 +80,7 @@ test "each bar and diamond stands over its years on the axis, and beside its wor
   seed: Seed,
   grade: Grade,
 ) {
-  page = key.draw(compose(seed, grade))
+  page = key.draw(compose(seed, grade)).xml()
   axis = read_axis(page)
   for row in groups(page, "subject") {
     (ends, y) = read_shape(row)
