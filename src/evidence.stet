@@ -88,9 +88,9 @@ pub fn falsify(edit rng: Rng, kingdom: Kingdom, fact: Fact) -> Fact? {
     }
     :during(date, first, last) => {
       // The scribe has named the wrong ruler.
-      reigns = kingdom.reigns()
-      if not reigns.any(reign => reign.first == first) { return none }
-      wrong = pick(edit rng, reigns.filter(reign => reign.first == last or reign.last == first))
+      if kingdom.find_reign_in(fact) is none { return none }
+      neighbors = kingdom.reigns().filter(reign => reign.first == last or reign.last == first)
+      wrong = pick(edit rng, neighbors)
       :during(date, wrong.first, wrong.last)
     }
   }

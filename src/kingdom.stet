@@ -108,6 +108,13 @@ pub fn Kingdom.spans(self) -> List<Subject> { @subjects.filter(it => it.first !=
 
 pub fn Kingdom.reigns(self) -> List<Subject> { @subjects.filter(it => it.kind == :reign) }
 
+// Returns the position in `reigns()` of the reign that a "during" statement names. It's none for a
+// voyage or a building, and for any other kind of statement.
+pub fn Kingdom.find_reign_in(self, fact: Fact) -> Size? {
+  :during(_, first, _) = fact else return none
+  @reigns().find_where(reign => reign.first == first)
+}
+
 pub fn Kingdom.span_between(self, first: Date, last: Date) -> Subject? {
   @spans().first_where(span => span.first == first and span.last == last)
 }

@@ -47,3 +47,10 @@ test "the norms allow a reign 12 to 27 years, a voyage 2 to 9 and a building 6 t
   expect kingdom.spans().map(span => allowed_lengths(kingdom, span))
     == [(12, 27), (12, 27), (12, 27), (12, 27), (2, 9), (6, 20)]
 }
+
+test "a reign is found only in a statement that puts something during it" (seed: Int) {
+  kingdom = invent_from(seed)
+  expect kingdom.spans().map(span => kingdom.find_reign_in(:during(1, span.first, span.last)))
+    == [0, 1, 2, 3, none, none]
+  expect kingdom.find_reign_in(:exactly(1, 2, 20)) is none
+}

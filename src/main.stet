@@ -80,7 +80,7 @@ fn start_for(made: Chronicle, wants_start: Bool) -> Int? {
 }
 
 fn sheet_of(made: Chronicle, wants_start: Bool) -> Text {
-  if weakness.has_hinting_pair(made) {
+  if weakness.has_ruler_hint(made) {
     warn_about(made, "is weak, since its scraps hint at the answer")
   }
 

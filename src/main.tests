@@ -509,8 +509,7 @@ fn warning_about(puzzle_name: Str) -> Text {
   "historian: {puzzle_name} is weak, since its scraps hint at the answer\n"
 }
 
-test "a number with a hinting pair can be asked for, but only key is silent about it"
-    with scenarios {
+test "a number with a ruler hint can be asked for, but only key is silent about it" with scenarios {
   seed = each(14, 371)
   made = chronicle.compose(seed, :medium)
   (page, key_page) = (sheet.draw(made.handout()).xml(), key.draw(made).xml())
@@ -528,7 +527,7 @@ test "a number with a hinting pair can be asked for, but only key is silent abou
   })
 }
 
-test "class passes over a number with a hinting pair, even the seed, and says nothing"
+test "class passes over a number with a ruler hint, even the seed, and says nothing"
     with scenarios {
   seed = each(14, 371)
   with_tool(() => {
@@ -548,13 +547,13 @@ test "no number that save picks is one that the pupil finds weak" with scenarios
   })
 }
 
-test "sheet warns of just the numbers in which the pupil sees a hinting pair" with scenarios {
+test "sheet warns of just the numbers in which the pupil sees a ruler hint" with scenarios {
   (grade, first) = (each(Grade.all), each(0..4) * 50)
   with_tool(() => {
     for seed in first..first + 50 {
       warning = warning_about("{grade.name} no. {seed}")
       expect run_command("sheet -s {seed} -g {grade.name}").stderr
-        == if pupil.sees_hinting_pair(seed, grade) { warning } else { "" }
+        == if pupil.sees_ruler_hint(seed, grade) { warning } else { "" }
     }
   })
 }

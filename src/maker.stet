@@ -52,7 +52,7 @@ pub fn make(edit rng: Rng, grade: Grade) -> (Kingdom, Puzzle) {
     fair = puzzle.certify(draft) catch flaw {
       // The search leaves this flaw until a draft is finished. Giving up any sooner would skip
       // draws, and so change the puzzles of seeds whose drafts were going to fail anyway.
-      if flaw == :telling_pair { continue }
+      if flaw == :forbidden_rivals { continue }
       panic("made an unfair puzzle: {flaw}")
     }
 
@@ -70,7 +70,7 @@ fn try_draft(edit rng: Rng, realm: Kingdom, grade: Grade, recipe: Recipe) -> Dra
   mistake = try falsify(edit rng, realm, correction)
 
   var all = try add_evidence(edit rng, realm, recipe, [mistake] + known)
-  if not all.any(fact => is_during_a_reign(realm, fact)) { return none }
+  if all.all(fact => realm.find_reign_in(fact) is none) { return none }
   if has_clash([mistake] + realm.ground_rules(), all[1..], recipe.fewest - 2, realm.years.size) {
     return none
   }
@@ -139,10 +139,6 @@ fn count_suspects(all: [Fact], realm: Kingdom, recipe: Recipe) -> Size? {
   clashes = find_clashes(all, 0, realm.years)
   if clashes.any(chain => chain.scraps().size < recipe.fewest) { return none }
   suspects(clashes, all.size).size
-}
-
-fn is_during_a_reign(realm: Kingdom, fact: Fact) -> Bool {
-  fact is :during(_, first, _) and realm.reigns().any(reign => reign.first == first)
 }
 
 // Whether `given` clashes with up to `count` of `others`. Unlike the search for chains, this sees

@@ -249,7 +249,7 @@ test "two scraps on an easy sheet compare the same two dates, and none do on a h
 }
 
 // Whether one scrap puts something during a reign, and the other hints that it's the wrong reign.
-fn Reading.is_hinting_pair(self, ours: [Limit], theirs: [Limit]) -> Bool {
+fn Reading.is_ruler_hint(self, ours: [Limit], theirs: [Limit]) -> Bool {
   thing = ours[0].later
   at = @rulers.find_where(ruler => ours == within(thing, "reign", ruler)) else return false
   (a, b) = (theirs[0].earlier, theirs[0].later)
@@ -261,11 +261,11 @@ fn Reading.is_hinting_pair(self, ours: [Limit], theirs: [Limit]) -> Bool {
   deduce(@given + @experience + ours + theirs) is none
 }
 
-pub fn sees_hinting_pair(seed: Seed, grade: Grade) -> Bool {
+pub fn sees_ruler_hint(seed: Seed, grade: Grade) -> Bool {
   if grade == :easy { return false }
   (reading, _) = pages(seed, grade)
   scraps = reading.scraps.values()
-  scraps.any(ours => scraps.any(theirs => reading.is_hinting_pair(ours, theirs)))
+  scraps.any(ours => scraps.any(theirs => reading.is_ruler_hint(ours, theirs)))
 }
 
 const events: Map<Text, Text> = Map.of_pairs([
@@ -409,7 +409,7 @@ fn safe_start(seed: Seed, grade: Grade) -> Text? {
 }
 
 pub fn finds_weak(seed: Seed, grade: Grade) -> Bool {
-  sees_hinting_pair(seed, grade) or safe_start(seed, grade) is none
+  sees_ruler_hint(seed, grade) or safe_start(seed, grade) is none
 }
 
 fn check_start(seed: Seed, grade: Grade) {

@@ -113,6 +113,7 @@ spec fn cannot_hold(chain: Chain, facts: [Fact]) -> Bool {
   }
 }
 
+// Why a draft is refused. weakness.stet explains how the last two differ from a ruler hint.
 pub type Flaw =
   | wrong_timeline
   | no_clash
@@ -120,9 +121,9 @@ pub type Flaw =
   | not_two_chains
   | pair_clashes
   | three_clash
-  | giveaway
   | open_year
-  | telling_pair
+  | breaks_norms      // The false scrap couldn't be true of any kingdom, even by itself.
+  | forbidden_rivals  // Two scraps compare the same two dates, in a way that shows which is false.
 
 pub fn certify(draft: Draft) -> Puzzle {
   claim if succeeds { result.draft == draft }
@@ -143,13 +144,13 @@ pub fn certify(draft: Draft) -> Puzzle {
   if draft.grade != :easy and not agrees_with_any_one(mistake, draft) { fail Flaw.pair_clashes }
   if draft.grade == :hard and not agrees_with_any_two(mistake, draft) { fail Flaw.three_clash }
 
-  if not keeps_norms(mistake, draft.norms, draft.truth.size) { fail Flaw.giveaway }
+  if not keeps_norms(mistake, draft.norms, draft.truth.size) { fail Flaw.breaks_norms }
   if not gives_every_year(draft) { fail Flaw.open_year }
-  if has_telling_pair(draft) { fail Flaw.telling_pair }
+  if has_forbidden_rivals(draft) { fail Flaw.forbidden_rivals }
   Puzzle { draft }
 }
 
-fn has_telling_pair(draft: Draft) -> Bool {
+fn has_forbidden_rivals(draft: Draft) -> Bool {
   claim result or every at, a in draft.facts {
     every b in draft.facts[..at] {
       not compare_same_dates(a, b)
@@ -158,14 +159,14 @@ fn has_telling_pair(draft: Draft) -> Bool {
   }
 
   for at, a in draft.facts {
-    if draft.facts[..at].any(b => is_telling(a, b, draft.grade)) { return true }
+    if draft.facts[..at].any(b => are_forbidden_rivals(a, b, draft.grade)) { return true }
   }
 
   false
 }
 
 // Whether a pupil could tell which of two scraps is false without doing any sums.
-fn is_telling(a: Fact, b: Fact, grade: Grade) -> Bool {
+fn are_forbidden_rivals(a: Fact, b: Fact, grade: Grade) -> Bool {
   // Above the easy grade, only a wrong ruler makes two scraps overlap. An easy puzzle always has
   // two that do, and "in the same year" is never the false one.
   overlap(a, b) and (grade != :easy or a is :exactly(_, _, 0) or b is :exactly(_, _, 0))

@@ -63,7 +63,7 @@ test "a puzzle is refused if its key is wrong" {
 test "a puzzle is refused if no kingdom could be as its false scrap says" {
   draft = draft_of(each(Grade.all), fair)
   expect certify(Draft { ..draft, norms: [:soon_after(1, 2, 14)] }).draft.facts == fair
-  expect certify(Draft { ..draft, norms: [:soon_after(1, 2, 13)] }) fails :giveaway
+  expect certify(Draft { ..draft, norms: [:soon_after(1, 2, 13)] }) fails :breaks_norms
 }
 
 test "a puzzle is refused unless the true scraps give every year" {
@@ -108,7 +108,7 @@ test "only the easiest grade may have two scraps that compare the same two dates
   )
   draft = Draft { ..draft_of(:easy, fair), facts: fair + [rival] }
   expect certify(draft) succeeds
-  expect certify(Draft { ..draft, grade: :medium }) fails :telling_pair
+  expect certify(Draft { ..draft, grade: :medium }) fails :forbidden_rivals
 }
 
 test "a scrap may say that two dates are in the same year, unless another compares them too" {
@@ -117,8 +117,8 @@ test "a scrap may say that two dates are in the same year, unless another compar
   expect certify(Draft { ..draft, facts: fair + [same_year] }) succeeds
 
   rival = each(Fact.during(6, 2, 3), Fact.exactly(6, 3, 0))
-  expect certify(Draft { ..draft, facts: fair + [same_year, rival] }) fails :telling_pair
-  expect certify(Draft { ..draft, facts: fair + [rival, same_year] }) fails :telling_pair
+  expect certify(Draft { ..draft, facts: fair + [same_year, rival] }) fails :forbidden_rivals
+  expect certify(Draft { ..draft, facts: fair + [rival, same_year] }) fails :forbidden_rivals
 }
 
 test "two scraps count as a clash even if it takes a ground rule to see it" {

@@ -40,7 +40,7 @@ pub fn choose(made: Chronicle) -> Int? {
     ground_rules: draft.ground_rules + [trusted],
     norms: draft.norms + [trusted],
   }) catch flaw {
-    if flaw is :giveaway | :pair_clashes | :three_clash { return none }
+    if flaw is :breaks_norms | :pair_clashes | :three_clash { return none }
     panic("a true year can't cause this flaw: {flaw}")
   }
 

@@ -3,8 +3,8 @@ import ./pupil
 import ./puzzle { Grade }
 
 fn hints(grade: Grade, seed: Seed) -> Bool {
-  found = has_hinting_pair(compose(seed, grade))
-  expect found == pupil.sees_hinting_pair(seed, grade)
+  found = has_ruler_hint(compose(seed, grade))
+  expect found == pupil.sees_ruler_hint(seed, grade)
   found
 }
 
