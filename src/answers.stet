@@ -56,10 +56,7 @@ fn draw_seat(seat: Seat, top: Int) -> Html {
   for at, subject in made.realm.subjects {
     (x, y) = (years_left + at % sheet.columns * column_width, row_y(top, at / sheet.columns))
     parts.push(svg.text(x, y, capitalized(subject.name), body))
-    parts.push(svg.text(x + 100, y, years_of(subject, made.puzzle.draft.truth), Pen {
-      ..body,
-      face: :bold,
-    }))
+    parts.push(svg.text(x + 100, y, years_of(subject, made.truth()), Pen { ..body, face: :bold }))
   }
 
   "<g class=\"pupil\">\n{Html.join(parts)}</g>\n"

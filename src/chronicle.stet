@@ -1,5 +1,6 @@
 // A puzzle as its readers meet it: lettered scraps, each from a source of its own.
 import random
+import ./chains { Chain }
 import ./dice { chance, pick }
 import ./facts { Fact }
 import ./kingdom { Kind, Kingdom }
@@ -134,10 +135,23 @@ fn topic(realm: Kingdom, fact: Fact, style: Style) -> Kind {
   wording.named_at(realm, date, style).kind
 }
 
-// Names the puzzle well enough to make it again, as in "hard puzzle no. 7".
-pub fn Chronicle.reference(self) -> Text { "{@puzzle.draft.grade.name} puzzle no. {@seed}" }
+// These give the parts of the checked puzzle. Claims name its fields instead, so that a slip here
+// couldn't change them too.
+pub fn Chronicle.grade(self) -> Grade { @puzzle.draft.grade }
+pub fn Chronicle.facts(self) -> [Fact] { @puzzle.draft.facts }
+pub fn Chronicle.norms(self) -> [Fact] { @puzzle.draft.norms }
+pub fn Chronicle.culprit(self) -> Size { @puzzle.draft.culprit }
+pub fn Chronicle.corrected_fact(self) -> Fact { @puzzle.draft.correction }
+pub fn Chronicle.truth(self) -> [Int] { @puzzle.draft.truth }
+pub fn Chronicle.chains(self) -> [Chain] { @puzzle.draft.chains }
 
-pub fn Chronicle.mistake(self) -> Scrap { @scraps[@puzzle.draft.culprit] }
+pub fn Chronicle.mistake(self) -> Scrap { @scraps[@culprit()] }
+
+// Names the puzzle on its pages, well enough to make it again, as in "hard puzzle no. 7".
+pub fn Chronicle.reference(self) -> Text { "{@grade().name} puzzle no. {@seed}" }
+
+// Names it in a message, as in "hard no. 7".
+pub fn Chronicle.label(self) -> Text { "{@grade().name} no. {@seed}" }
 
 // What a pupil's sheet is drawn from. It leaves out the puzzle, which knows the culprit.
 pub data Handout { realm: read Kingdom, scraps: [Scrap], reference: Text }

@@ -10,12 +10,13 @@ test "no two scraps share a letter, a sentence, a source or an aside" (seed: See
   parts = scraps.flat_map(scrap => [scrap.letter, scrap.sentence, scrap.source])
     + scraps.filter_map(scrap => scrap.aside)
   expect Set.of(parts).size == parts.size
-  expect chronicle.correction != scraps[chronicle.puzzle.draft.culprit].sentence
+  expect chronicle.correction != scraps[chronicle.culprit()].sentence
 }
 
 test "different seeds give different puzzles" {
   grade = each(Grade.all)
-  expect Set.of(List.filled_by(50, seed => compose(seed, grade).puzzle.draft.truth)).size == 50
+  chronicles = List.filled_by(50, seed => compose(seed, grade))
+  expect Set.of(chronicles.map(made => copy made.truth())).size == 50
 }
 
 test "a seed's puzzles at different grades share a kingdom's name or first year only by chance" {
@@ -37,7 +38,7 @@ test "no letter, source or lack of an aside is the mistake twice or half as ofte
     made = compose(seed, grade)
     scrap_count = made.scraps.size
     for look in made.scraps.flat_map(scrap => looks_of(scrap)) { seen.increment(look) }
-    for look in looks_of(made.scraps[made.puzzle.draft.culprit]) { false_ones.increment(look) }
+    for look in looks_of(made.scraps[made.culprit()]) { false_ones.increment(look) }
   }
 
   // The extra five allow for a look that's too rare to judge.
@@ -57,10 +58,10 @@ test "where two easy scraps compare the same two dates, no word tells which is f
   var in_true = Map<Text, Int>(), in_false = Map<Text, Int>()
   for seed in 0..4000 {
     made = compose(seed, :easy)
-    draft = made.puzzle.draft
-    for at, fact in draft.facts {
-      if at == draft.culprit or not overlap(fact, draft.facts[draft.culprit]) { continue }
-      (right, wrong) = (words_of(made.scraps[at]), words_of(made.scraps[draft.culprit]))
+    (facts, culprit) = (made.facts(), made.culprit())
+    for at, fact in facts {
+      if at == culprit or not overlap(fact, facts[culprit]) { continue }
+      (right, wrong) = (words_of(made.scraps[at]), words_of(made.scraps[culprit]))
       for word in right.difference(wrong) { in_true.increment(word) }
       for word in wrong.difference(right) { in_false.increment(word) }
     }

@@ -43,8 +43,7 @@ pub fn draw(made: Chronicle, name: Str? = none) -> Html {
 }
 
 fn reckonings_of(made: Chronicle) -> List<Reckoning> {
-  draft = made.puzzle.draft
-  draft.chains.map(chain => reckoning.follow(chain, draft.facts, draft.truth))
+  made.chains().map(chain => reckoning.follow(chain, made.facts(), made.truth()))
 }
 
 fn letters_in(made: Chronicle, it: Reckoning) -> Text {
@@ -95,7 +94,7 @@ const timeline_padding = 62
 
 fn draw_timeline(made: Chronicle, row_height: Int) -> Html {
   realm = made.realm
-  truth = made.puzzle.draft.truth
+  truth = made.truth()
   scale = Scale.spanning(truth[1..], margin + 160, right - margin - 196)
   top = timeline_top + 10
   axis = top + realm.subjects.size * row_height + 3
@@ -115,7 +114,7 @@ fn draw_timeline(made: Chronicle, row_height: Int) -> Html {
     }
   }
 
-  corrected = made.puzzle.draft.correction.bounds().flat_map(bound => [bound.from, bound.to])
+  corrected = made.corrected_fact().bounds().flat_map(bound => [bound.from, bound.to])
   for at, subject in realm.subjects {
     y = top + at * row_height + row_height / 2
     parts.push(draw_subject(subject, truth, corrected, scale, y))
@@ -179,7 +178,7 @@ fn draw_chain(made: Chronicle, it: Reckoning, number: Int, top: Int, row_height:
 
   for at, stop in it.stops {
     y = top + 8 + at * row_height + row_height / 2
-    color = if stop.scrap == made.puzzle.draft.culprit { red } else { ink }
+    color = if stop.scrap == made.culprit() { red } else { ink }
     parts.push(draw_reasoning(made, stop, color, y))
 
     // A scrap that gives a year outright doesn't start from the stop above it.

@@ -1,5 +1,6 @@
 import cli
 import io
+import system
 import ./answers
 import ./booklet
 import ./chronicle { Chronicle, Seed }
@@ -63,7 +64,7 @@ fn random_seed(grade: Grade) -> Seed {
 }
 
 fn warn_about(made: Chronicle, fault: LogLine) {
-  Log.line("historian: {made.puzzle.draft.grade.name} no. {made.seed} {fault}")
+  Log.line("historian: {system.unquoted_line(made.label())} {fault}")
 }
 
 // The teacher is told if a start is wanted and the puzzle can't have one.
@@ -124,9 +125,7 @@ fn draw_class(seats: [Seat], seed: Seed, wants_start: Bool) -> ClassFiles {
 }
 
 fn seating_report(seats: [Seat]) -> Text {
-  seats
-    .map(seat => "{seat.name}: {seat.made.puzzle.draft.grade.name} no. {seat.made.seed}\n")
-    .join("")
+  seats.map(seat => "{seat.name}: {seat.made.label()}\n").join("")
 }
 
 fn save_class(folder: Path, list: Path, choice: ClassChoice) {

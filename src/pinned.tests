@@ -12,12 +12,11 @@ import ./start
 // chains are left out, since they're each on only one of the pages.
 fn transcript(seed: Seed, grade: Grade) -> Text {
   made = compose(seed, grade)
-  draft = made.puzzle.draft
   var lines: List<Text> = [made.realm.name]
   for scrap in made.scraps { lines.push("{scrap.letter}: {scrap.sentence}") }
-  lines.push("{made.scraps[draft.culprit].letter} should say: {made.correction}")
+  lines.push("{made.scraps[made.culprit()].letter} should say: {made.correction}")
   for subject in made.realm.subjects {
-    lines.push("{subject.name}: {draft.truth[subject.first]} to {draft.truth[subject.last]}")
+    lines.push("{subject.name}: {made.truth()[subject.first]} to {made.truth()[subject.last]}")
   }
 
   lines.join("\n")
@@ -129,7 +128,7 @@ test fingerprint {
 fn fingerprint_of_class(seed: Seed) -> Text {
   pupils = List.filled_by(200, at => Pupil { name: "Sam", grade: Grade.all[at / 7 % 3] })
   dealt = dealer.deal(pupils, seed).map(seat => {
-    "{seat.made.seed} {transcript(seat.made.seed, seat.made.puzzle.draft.grade)}"
+    "{seat.made.seed} {transcript(seat.made.seed, seat.made.grade())}"
   })
 
   codec.hex(sha256.sha256(dealt.join("\n\n"))[..8])

@@ -435,8 +435,8 @@ test "that's so of the first 200 sheets of each grade" {
 test "that's so of easy sheets that give any year well after the first crowning" {
   first = each(0..6) * 1000
   for seed in first..first + 1000 {
-    draft = compose(seed, :easy).puzzle.draft
-    if draft.facts.any(fact => fact is :dated(_, year) and year >= draft.truth[1] + 47) {
+    made = compose(seed, :easy)
+    if made.facts().any(fact => fact is :dated(_, year) and year >= made.truth()[1] + 47) {
       check_start(seed, :easy)
     }
   }

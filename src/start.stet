@@ -2,6 +2,7 @@
 // too, and could expose the mistake. A puzzle has to keep its start in later versions.
 import ./chronicle { Chronicle }
 import ./facts { Date, Fact, epoch }
+import ./kingdom { Kingdom }
 import ./puzzle { Draft, can_agree, can_hold, three_can_agree }
 
 // This is the date of a sheet's first blank. A start is never in another, since a pupil could tell
@@ -18,22 +19,13 @@ pub fn choose(made: Chronicle) -> Int? {
     is_no_short_cut(:dated(first_crowning, year), made.puzzle.draft)
   }
 
-  // On an easy sheet, only a ruler is ever dated 49 or more years after the start.
-  claim if result is some(year) and made.puzzle.draft.grade == :easy {
-    every subject in made.realm.subjects {
-      subject.kind == :reign or every fact in made.puzzle.draft.facts {
-        if fact is :dated(date, given) and (date == subject.first or date == subject.last) {
-          given - year < 49
-        }
-      }
-    }
-  }
+  claim if result is some(year) { are_only_rulers_far(year, made.puzzle.draft, made.realm) }
 
-  draft = made.puzzle.draft
-  year = draft.truth[first_crowning]
-  if draft.grade == :easy and has_far_year(made, year) { return none }
+  year = made.truth()[first_crowning]
+  if made.grade() == :easy and has_far_year(made, year) { return none }
 
   // The puzzle has to pass its check again, with this year among what a pupil assumes.
+  draft = made.puzzle.draft
   trusted = Fact.dated(first_crowning, year)
   _ = puzzle.certify(Draft {
     ..draft,
@@ -49,10 +41,21 @@ pub fn choose(made: Chronicle) -> Int? {
 
 // Whether any scrap, true or false, dates a ship, a building or an event far from the start.
 fn has_far_year(made: Chronicle, start: Int) -> Bool {
-  made.puzzle.draft.facts.any(fact => {
+  made.facts().any(fact => {
     :dated(date, year) = fact else return false
     year - start >= far and made.realm.subjects_at(date).any(subject => subject.kind != :reign)
   })
+}
+
+// Whether, on an easy sheet, only a ruler is ever dated 49 or more years after the start.
+spec fn are_only_rulers_far(start: Int, draft: Draft, realm: Kingdom) -> Bool {
+  draft.grade != :easy or every subject in realm.subjects {
+    subject.kind == :reign or every fact in draft.facts {
+      if fact is :dated(date, given) and (date == subject.first or date == subject.last) {
+        given - start < 49
+      }
+    }
+  }
 }
 
 // Whether, for a pupil who trusts this, the false scrap could still be true by itself, and it still

@@ -35,10 +35,10 @@ test "on sheets that have a start, no date's calendar year is reliably false" {
   for seed in 0..3000 {
     made = compose(seed, grade)
     if choose(made) is none { continue }
-    for scrap, fact in made.puzzle.draft.facts {
+    for scrap, fact in made.facts() {
       :dated(date, _) = fact else continue
       seen.increment(date)
-      if scrap == made.puzzle.draft.culprit { mistaken.increment(date) }
+      if scrap == made.culprit() { mistaken.increment(date) }
     }
   }
 

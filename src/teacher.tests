@@ -14,7 +14,7 @@ fn after_label(page: Str, label: Str) -> Text {
 test "around its pictures, a key says just this" (seed: Seed, grade: Grade) {
   made = compose(seed, grade)
   page = key.draw(made).xml()
-  culprit = made.scraps[made.puzzle.draft.culprit]
+  culprit = made.scraps[made.culprit()]
   expected: List<Text> = [
     "Key to the One Mistake",
     "Scraps from the Chronicle of {made.realm.name}",
