@@ -1,5 +1,5 @@
 import ./chronicle { Seed, compose }
-import ./printed { find_line, groups, marks, texts, ungrouped }
+import ./printed { blamed_in, correction_in, groups, marks, texts, ungrouped }
 import ./puzzle { Grade }
 
 // Returns the labels of a sheet's blanks, as they're laid out.
@@ -17,16 +17,15 @@ test "a pupil's answers are those of their key, laid out as their sheet's blanks
 ) {
   made = compose(seed, grade)
   key_page = key.draw(made).xml()
-  said = texts(key_page)
   years = Map.of(groups(key_page, "subject"), row => (texts(row)[0], texts(row)[1..].join(" to ")))
   chains = groups(key_page, "chain").map(chain => texts(chain)[0].replace("scraps ", ""))
   blanks = blanks_on(sheet.draw(made.handout()).xml())
   expected: List<Text> = [
     "Ada",
     "{capitalized(grade.name)} puzzle no. {seed}",
-    "Mistake: {find_line(key_page, "The mistake is scrap *.")[0]}",
+    "Mistake: {blamed_in(key_page)}",
     "It should say",
-    said[(said.find("It should say") else panic("the key has no correction")) + 1],
+    correction_in(key_page),
     chains[0],
     chains[1],
   ]
@@ -55,7 +54,6 @@ test "the pupils are in order, with ten on every page but the last" {
 }
 
 test "the longest correction and the longest chain that there could be fit" {
-  longest = "Queen Sunniva was crowned before Brammere Minster was finished, but by twenty-five years at most."
-  expect body.width(longest) <= right - years_left
+  expect body.width(each(wording.longest_sentences)) <= right - years_left
   expect body.width("Chain 2: M, A, D, G, H, K, N") < years_left - margin
 }

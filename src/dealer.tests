@@ -1,5 +1,5 @@
 import ./key
-import ./printed { find_line }
+import ./printed { blamed_in }
 import ./pupil
 
 fn pupils_of(grades: [Grade]) -> List<Pupil> { grades.map(grade => Pupil { name: "Sam", grade }) }
@@ -21,7 +21,7 @@ test number_after {
 }
 
 fn letter_on_key(number: Seed, grade: Grade) -> Text {
-  find_line(key.draw(chronicle.compose(number, grade)).xml(), "The mistake is scrap *.")[0]
+  blamed_in(key.draw(chronicle.compose(number, grade)).xml())
 }
 
 // Follows the ticket's words, as a teacher could with the sheet and key commands.

@@ -29,9 +29,6 @@ test "a key draws every subject and both chains" (seed: Seed, grade: Grade) {
 }
 
 test "a very long scrap is quoted in smaller type" {
-  longest = each(
-    "Harnmere Minster was finished before Queen Sunniva was crowned, but by twenty-five years at most.",
-    "Queen Sunniva was crowned before Brammere Minster was finished, but by twenty-five years at most.",
-  )
+  longest = each(wording.longest_sentences)
   expect pen_for_quoting(longest).width(longest) <= reasoning_width
 }

@@ -82,3 +82,15 @@ fn Mark.is_centered_on(self, line: Mark) -> Bool {
     and 0 < line.number("y1") - @number("y") <= 5
     and @get("text-anchor") == "middle"
 }
+
+// Returns the letter of the scrap that a key blames.
+pub fn blamed_in(key: Str) -> Text { find_line(key, "The mistake is scrap *.")[0] }
+
+// These two return the false sentence that a key quotes, and the one that it puts in its place.
+pub fn mistake_in(key: Str) -> Text { after_label(key, "It says") }
+pub fn correction_in(key: Str) -> Text { after_label(key, "It should say") }
+
+fn after_label(page: Str, label: Str) -> Text {
+  words = texts(page)
+  words[(words.find_where(it => it == label) else panic("the key doesn't say {label}")) + 1]
+}

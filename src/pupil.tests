@@ -2,7 +2,9 @@
 // way, sharing nothing with the program's facts, chains or solver.
 import ./chronicle { Seed, compose }
 import ./key
-import ./printed { black, blanks_in, find_line, groups, read, texts }
+import ./printed {
+  black, blamed_in, blanks_in, correction_in, find_line, groups, mistake_in, read, texts,
+}
 import ./puzzle { Grade }
 import ./sheet
 import ./start
@@ -188,7 +190,7 @@ test "the pupil blames the same scrap as the key, and no other" (
   blamed = letters.filter(
     letter => reading.believing(letters.filter(it => it != letter), has_sense) is not none
   )
-  expect blamed == find_line(key_page, "The mistake is scrap *.")
+  expect blamed == [blamed_in(key_page)]
 }
 
 test "it takes two scraps to show an easy clash, three for medium and four for hard" (
@@ -196,7 +198,7 @@ test "it takes two scraps to show an easy clash, three for medium and four for h
   grade: Grade,
 ) {
   (reading, key_page) = pages(seed, grade)
-  culprit = find_line(key_page, "The mistake is scrap *.")[0]
+  culprit = blamed_in(key_page)
 
   // The rest agree, so every clash has the culprit in it.
   letters = reading.scraps.keys()
@@ -213,7 +215,7 @@ test "by itself, the false scrap fits all that the pupil has learned about kingd
   grade = each(Grade.all)
   for seed in 0..250 {
     (reading, key_page) = pages(seed, grade)
-    culprit = find_line(key_page, "The mistake is scrap *.")[0]
+    culprit = blamed_in(key_page)
     expect deduce(reading.given + reading.experience + reading.scraps[culprit]) is not none
   }
 }
@@ -300,7 +302,7 @@ test "the true scraps give every year in the key, and agree with its correction"
   grade: Grade,
 ) {
   (reading, key_page) = pages(seed, grade)
-  culprit = find_line(key_page, "The mistake is scrap *.")[0]
+  culprit = blamed_in(key_page)
   rest = reading.scraps.keys().filter(letter => letter != culprit)
   known = reading.believing(rest, false) else panic("the rest clash")
 
@@ -309,9 +311,8 @@ test "the true scraps give every year in the key, and agree with its correction"
     expect dates_of(words[0]).map(date => known.year(date)) == words[1..].map(year => year.to_int())
   }
 
-  words = texts(key_page)
-  expect understand(words[position(words, "It says") + 1]) == reading.scraps.get(culprit)
-  for limit in understand(words[position(words, "It should say") + 1]) {
+  expect understand(mistake_in(key_page)) == reading.scraps.get(culprit)
+  for limit in understand(correction_in(key_page)) {
     (some(from), some(to)) =
       (known.year(limit.earlier), known.year(limit.later)) else panic("a year is open")
     expect to - from <= limit.most
@@ -330,7 +331,7 @@ test "each chain in the key clashes, and only the culprit is in both" (seed: See
   })
 
   for chain in chains { expect reading.believing(chain.keys(), false) is none }
-  expect chains[0].intersection(chains[1]).keys() == find_line(key_page, "The mistake is scrap *.")
+  expect chains[0].intersection(chains[1]).keys() == [blamed_in(key_page)]
 }
 
 test "each line of a chain follows from the line above and the scrap that it quotes" (
@@ -400,7 +401,7 @@ fn Reading.has_year_from(self, earliest: Int) -> Bool {
 // Returns the key's year for the first blank, unless it would spoil the puzzle.
 fn safe_start(seed: Seed, grade: Grade) -> Text? {
   (reading, key_page) = pages(seed, grade)
-  culprit = find_line(key_page, "The mistake is scrap *.")[0]
+  culprit = blamed_in(key_page)
   first_row = texts(groups(key_page, "subject")[0])
   year = number(first_row[1])
   if grade == :easy and reading.has_year_from(year + 49) { return none }

@@ -10,11 +10,8 @@ test "every sentence fits on its scrap" (seed: Seed, grade: Grade) {
   }
 }
 
-test "the longest sentence that there could be fits too" {
-  longest = each(
-    "Harnmere Minster was finished before Queen Sunniva was crowned, but by twenty-five years at most.",
-    "Queen Sunniva was crowned before Brammere Minster was finished, but by twenty-five years at most.",
-  )
+test "the longest sentence that there could be fits on a scrap" {
+  longest = each(wording.longest_sentences)
   layout = layout_for(each(9, 14, 18))
   expect Pen { size: layout.size }.wrap(longest, text_width).size <= layout.room()
 }

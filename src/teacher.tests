@@ -1,15 +1,12 @@
 // A teacher who holds the key beside the sheet, and checks its words and measures its pictures.
 import ./chronicle { Seed, compose }
 import ./key
-import ./printed { Mark, find_line, groups, marks, read, red, texts, ungrouped }
+import ./printed {
+  Mark, blamed_in, correction_in, groups, marks, mistake_in, read, red, texts, ungrouped,
+}
 import ./pupil { Reading, dates_of, pages, understand, year_zero }
 import ./puzzle { Grade }
 import ./wording { capitalized }
-
-fn after_label(page: Str, label: Str) -> Text {
-  words = texts(page)
-  words[(words.find_where(it => it == label) else panic("the key doesn't say {label}")) + 1]
-}
 
 test "around its pictures, a key says just this" (seed: Seed, grade: Grade) {
   made = compose(seed, grade)
@@ -105,7 +102,7 @@ test "the years in red are just those that the corrected scrap speaks of" (
   grade: Grade,
 ) {
   (reading, page) = pages(seed, grade)
-  corrected = dates_in(after_label(page, "It should say"))
+  corrected = dates_in(correction_in(page))
   for row in groups(page, "subject") {
     words = marks(row, "text")
     expect words[1..].map(year => year.get("fill") == red)
@@ -124,7 +121,7 @@ test "the correction is about the same dates as the mistake, or puts one in anot
   grade: Grade,
 ) {
   (_, page) = pages(seed, grade)
-  (said, meant) = (after_label(page, "It says"), after_label(page, "It should say"))
+  (said, meant) = (mistake_in(page), correction_in(page))
   if without_ruler(said) is some(what) {
     expect without_ruler(meant) == what
   } else {
@@ -188,7 +185,7 @@ test "a chain's heading lists the scraps in its rows, and only the mistake is in
   grade: Grade,
 ) {
   (_, page) = pages(seed, grade)
-  culprit = find_line(page, "The mistake is scrap *.")[0]
+  culprit = blamed_in(page)
   for at, chain in chains_in(page) {
     letters = Set.of(chain.rows.filter_map(row => row.letter)).keys()
     expect chain.heading == "Chain {at + 1}: scraps {letters.join(", ")}"

@@ -45,6 +45,12 @@ expect turned(:during(2, 6, 7)) == "During the building of Elmby Abbey, King Ivo
 
 expect capitalized("") == "" and capitalized("the Heron") == "The Heron"
 
+// The longest that a sentence can be, for the tests of what has to fit on a page.
+pub const longest_sentences: List<Text> = [
+  "Harnmere Minster was finished before Queen Sunniva was crowned, but by twenty-five years at most.",
+  "Queen Sunniva was crowned before Brammere Minster was finished, but by twenty-five years at most.",
+]
+
 const dates_by_clause: Map<Text, Date> = Map.of_pairs([
   (year_zero, 0),
   ("king ivo was crowned", 1),
