@@ -1,6 +1,6 @@
 import ./key
 import ./printed { blamed_in }
-import ./pupil
+import ./seasoned_pupil
 
 fn pupils_of(grades: [Grade]) -> List<Pupil> { grades.map(grade => Pupil { name: "Sam", grade }) }
 
@@ -33,7 +33,7 @@ fn numbers_by_hand(grades: [Grade], seed: Seed) -> List<Seed> {
       number = (number + 1000) % size
       letter = letter_on_key(candidate, grade)
       if letters.get(at - 1) == letter or letters.get(at - 2) == letter { continue }
-      if pupil.finds_weak(candidate, grade) { continue }
+      if seasoned_pupil.finds_weak(candidate, grade) { continue }
       found.push(candidate)
       letters.push(letter)
       break

@@ -2,7 +2,7 @@
 import file_details
 import server/scenarios { CommandResult, main_host, read_file, run_command, write_file }
 import ./printed { blanks_in, groups, texts }
-import ./pupil
+import ./seasoned_pupil
 
 fn with_tool(scene: fn()) {
   scenarios.run(main, autostart: false, files: [("taken", "")], scene)
@@ -541,7 +541,7 @@ test "no number that save picks is one that the pupil finds weak" with scenarios
     for _ in 0..100 {
       outcome = run_command("save out -g {grade.name} {option}")
       seed = outcome.stdout.split('-').list()[1].to_int() else panic("nothing was saved")
-      expect not pupil.finds_weak(seed, grade)
+      expect not seasoned_pupil.finds_weak(seed, grade)
       expect outcome.stderr == ""
     }
   })
@@ -553,7 +553,7 @@ test "sheet warns of just the numbers in which the pupil sees a ruler hint" with
     for seed in first..first + 50 {
       warning = warning_about("{grade.name} no. {seed}")
       expect run_command("sheet -s {seed} -g {grade.name}").stderr
-        == if pupil.sees_ruler_hint(seed, grade) { warning } else { "" }
+        == if seasoned_pupil.sees_ruler_hint(seed, grade) { warning } else { "" }
     }
   })
 }
@@ -566,7 +566,7 @@ test "a random class's seed isn't weak at the first pupil's grade, so it's their
       number = outcome.stdout.lines()[0].trim_prefix("Ada: medium no. ")
       seed = number.to_int() else panic("nothing was dealt")
       expect outcome == report_of(seed, ["Ada: medium no. {seed}"])
-      expect not pupil.finds_weak(seed, :medium)
+      expect not seasoned_pupil.finds_weak(seed, :medium)
     }
   })
 }

@@ -1,11 +1,13 @@
 // A teacher who holds the key beside the sheet, and checks its words and measures its pictures.
 import ./chronicle { Seed, compose }
+import ./english { Limit, apart, dates_of, understand, unlimited, year_zero }
 import ./key
 import ./printed {
   Mark, blamed_in, correction_in, groups, marks, mistake_in, read, red, texts, ungrouped,
 }
-import ./pupil { Reading, dates_of, pages, understand, year_zero }
+import ./pupil { Reading, pages }
 import ./puzzle { Grade }
+import ./solver { deduce }
 import ./wording { capitalized }
 
 test "around its pictures, a key says just this" (seed: Seed, grade: Grade) {
@@ -178,6 +180,42 @@ fn PrintedChain.clashing_years(self) -> (Year, Year) {
   some([early, late]) = read(@conclusion, "That cannot have happened both in * and in *.")
     else panic("can't read {@conclusion}")
   (read_year(early), read_year(late))
+}
+
+fn PrintedChain.letters(self) -> Set<Text> {
+  listed = @heading.cut_text("scraps ").1 else panic("can't read {@heading}")
+  Set.of(listed.split_text(", ").map(letter => Text(letter)))
+}
+
+test "a key has two chains that clash, and only the culprit is in both" (seed: Seed, grade: Grade) {
+  (reading, page) = pages(seed, grade)
+  [first, second] = chains_in(page).map(chain => chain.letters()) else panic("a key has two chains")
+  for letters in [first, second] { expect reading.believing(letters.keys(), false) is none }
+  expect first.intersection(second).keys() == [blamed_in(page)]
+}
+
+test "each row of a chain follows from the row above and the scrap that it quotes" (
+  seed: Seed,
+  grade: Grade,
+) {
+  (reading, page) = pages(seed, grade)
+  for chain in chains_in(page) {
+    expect chain.rows.count(row => row.letter is not none) >= 2
+    var premise = List<Limit>()
+    for row in chain.rows {
+      (date, year, is_limit) = (row.dates[0], row.year.number, row.year.is_limit)
+      if row.letter is some(letter) {
+        quoted = understand(row.quotation)
+        expect quoted == reading.scraps.get(letter)
+        if row.quotation.contains("n the year") { premise.clear() }
+        known = deduce(reading.given + premise + quoted) else panic("one step can't clash")
+        expect known.earliest(date) == year
+        if not is_limit { expect known.year(date) == year }
+      }
+
+      premise = apart(year_zero, date, year, if is_limit { unlimited } else { year })
+    }
+  }
 }
 
 test "a chain's heading lists the scraps in its rows, and only the mistake is in red" (

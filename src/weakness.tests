@@ -1,10 +1,10 @@
 import ./chronicle { Seed, compose }
-import ./pupil
+import ./seasoned_pupil
 import ./puzzle { Grade }
 
 fn hints(grade: Grade, seed: Seed) -> Bool {
   found = has_ruler_hint(compose(seed, grade))
-  expect found == pupil.sees_ruler_hint(seed, grade)
+  expect found == seasoned_pupil.sees_ruler_hint(seed, grade)
   found
 }
 
@@ -23,6 +23,6 @@ test "a pair counts even if the ruler is right" {
 test "the weak numbers are those that the pupil finds weak" {
   (grade, first) = (each(Grade.all), each(2..10) * 100)
   for seed in first..first + 100 {
-    expect is_weak(compose(seed, grade)) == pupil.finds_weak(seed, grade)
+    expect is_weak(compose(seed, grade)) == seasoned_pupil.finds_weak(seed, grade)
   }
 }

@@ -1,5 +1,5 @@
+import ./english { understand, unlimited, year_zero }
 import ./facts { Bound }
-import ./pupil { understand, unlimited, year_zero }
 
 const realm = Kingdom {
   name: "Ashland",
