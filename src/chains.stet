@@ -12,9 +12,6 @@ pub fn Chain.relies_on(self, scrap: Size) -> Bool { @steps.any(step => step.scra
 // Returns each scrap that the chain relies on, once, in the order of its steps.
 pub fn Chain.scraps(self) -> List<Size> { Set.of(@steps.map(step => step.scrap)).keys() }
 
-// Returns how many years too late the chain comes back.
-pub fn Chain.excess(self) -> Int { @steps.sum(step => step.bound.least) }
-
 // Whether the chain shows that its scraps can't all be true.
 pub fn Chain.is_clash(self, facts: [Fact]) -> Bool {
   claim if result {

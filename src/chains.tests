@@ -7,10 +7,13 @@ const triangle: List<Fact> = [:exactly(1, 2, 14), :dated(1, 400), :dated(2, 410)
 
 fn clash_in(facts: [Fact]) -> Chain { find_clashes(facts, 0, truth)[0] }
 
+// Returns how many years too late the chain comes back.
+pub fn excess(chain: Chain) -> Int { chain.steps.sum(step => step.bound.least) }
+
 test "one chain leaves all of its scraps under suspicion" {
   clashes = find_clashes(triangle, 0, truth)
   expect clashes.map(chain => chain.scraps()) == [[0, 2, 1]]
-  expect clashes[0].excess() == 4 and clashes[0].is_clash(triangle)
+  expect excess(clashes[0]) == 4 and clashes[0].is_clash(triangle)
   expect suspects(clashes, 3) == [0, 1, 2]
 }
 

@@ -24,7 +24,7 @@ fn letter_on_key(number: Seed, grade: Grade) -> Text {
   blamed_in(key.draw(chronicle.compose(number, grade)).xml())
 }
 
-// Follows the ticket's words, as a teacher could with the sheet and key commands.
+// Follows rule 15 in NOTES.md, as a teacher could with the sheet and key commands.
 fn numbers_by_hand(grades: [Grade], seed: Seed) -> List<Seed> {
   var found = List<Seed>(), letters = List<Text>(), number = i128(seed)
   for at, grade in grades {
@@ -47,7 +47,7 @@ test "a class gets the numbers that a teacher would work out" (grades: [Grade; 6
   expect numbers(grades, seed) == numbers_by_hand(grades, seed)
 }
 
-test "so does the largest, whose puzzles all differ, and a pupil at the end changes no others" {
+test "the largest class is dealt as by hand, its puzzles all differ, and the last changes no other" {
   seed = each(0, 999_999, Int.max_value() - 100_000)
   grades = List.filled_by(200, at => Grade.all[at / 7 % 3])
   seats = deal(pupils_of(grades), seed)

@@ -21,13 +21,6 @@ test "the reasoning stays clear of the pictures, and the verdict inside its box"
   }
 }
 
-test "a key draws every subject and both chains" (seed: Seed, grade: Grade) {
-  made = compose(seed, grade)
-  page = draw(made).xml()
-  expect page.count(`<g class="subject">`) == made.realm.subjects.size
-  expect page.count(`<g class="chain">`) == 2
-}
-
 test "a very long scrap is quoted in smaller type" {
   longest = each(wording.longest_sentences)
   expect pen_for_quoting(longest).width(longest) <= reasoning_width

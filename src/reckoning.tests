@@ -18,7 +18,7 @@ test "a reckoning ends with two years for one date" (seed: Seed, grade: Grade) {
   made = compose(seed, grade)
   for chain in made.chains() {
     Reckoning { stops, early, late } = follow(chain, made.facts(), made.truth())
-    expect early.date == late.date and late.year - early.year == chain.excess()
+    expect early.date == late.date and late.year - early.year == chains.excess(chain)
     expect not early.is_limit and stops.has(early) and stops.has(late)
     expect stops.filter_map(stop => stop.scrap).sorted() == chain.steps.map(it => it.scrap).sorted()
   }

@@ -12,11 +12,11 @@ test "a plain before or after can hint at the wrong ruler" {
   expect hints(:medium, 371) and hints(:medium, 766) and hints(:hard, 12_019)
 }
 
-test "so can a scrap that would need too short a reign, or too long a voyage" {
+test "a scrap that would need too short a reign or too long a voyage can hint at the wrong ruler" {
   expect hints(:medium, 14) and hints(:medium, 26) and hints(:hard, 174)
 }
 
-test "a pair counts even if the ruler is right" {
+test "a ruler hint counts even if the ruler is right" {
   expect hints(:medium, 3019) and hints(:hard, 20_371)
 }
 
