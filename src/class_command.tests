@@ -3,7 +3,7 @@ import io
 import server/scenarios { CommandResult, main_host, read_file, run_command, write_file }
 import ./booklet
 import ./chronicle { Seed }
-import ./main { filled_in, with_tool }
+import ./main { expect_failure, filled_in, saved, seed_saved_by, with_tool }
 import ./printed { groups, texts }
 import ./seasoned_pupil
 
@@ -17,8 +17,14 @@ pub fn run_class(list: [u8], options: Str) -> CommandResult {
 pub fn class_file(seed: Seed, part: Str) -> Text? { read_file("set/class-{seed}-{part}.html") }
 
 fn report_of(seed: Seed, pupils: [Text]) -> CommandResult {
-  lines = pupils + parts.map(part => "saved class-{seed}-{part}.html")
-  CommandResult { stdout: lines.join("\n") + "\n" }
+  names = parts.map(part => "class-{seed}-{part}.html")
+  CommandResult { stdout: pupils.join("\n") + "\n" + saved(names) }
+}
+
+// Returns what's filled in on each pupil's sheet.
+fn filled_in_sheets(seed: Seed) -> List<List<(Int, Text)>> {
+  sheets = pages_in(class_file(seed, "sheets") else panic("there are no sheets"))
+  sheets.split_text("<svg ").list()[1..].map(page => filled_in(page))
 }
 
 // Reading the list
@@ -45,8 +51,7 @@ test "class ignores lines and margins that only look blank" with scenarios {
     expect run_class(list, "--seed 7")
       == report_of(7, ["Ada: medium no. 7", "Ben\u{a0}Ali: easy no. 1007", "Cleo: medium no. 2007"])
 
-    outcome = run_class("Ada\n\u{200b}\n\u{a0}\thard\n", "--seed 7")
-    expect outcome.exit_code == 2 and outcome.stdout == "" and outcome.stderr.contains("line 3")
+    expect_failure(run_class("Ada\n\u{200b}\n\u{a0}\thard\n", "--seed 7"), 2, "line 3")
   })
 }
 
@@ -71,15 +76,14 @@ test "class exits with 2 for a bad list or none, and doesn't even make the folde
       (Text("\n  \n"), "no pupils"),
       (crowd, "more than 200 pupils"),
     ] {
-      outcome = run_class(list, "--seed 7")
-      expect outcome.exit_code == 2 and outcome.stdout == "" and outcome.stderr.contains(complaint)
+      expect_failure(run_class(list, "--seed 7"), 2, complaint)
     }
 
     for options in ["", "--seed 7"] {
-      outcome = run_command("class set lost.txt {options}")
-      expect outcome.exit_code == 2 and outcome.stdout == "" and outcome.stderr.contains("lost.txt")
+      expect_failure(run_command("class set lost.txt {options}"), 2, "lost.txt")
     }
 
+    expect_failure(run_class("Ada\n\tHard\n", "--seed 97 --start"), 2, "line 2")
     expect not main_host().run_function(() => io.exists("set"))
   })
 }
@@ -128,7 +132,7 @@ test "class passes over a number with a ruler hint, even the seed, and says noth
   })
 }
 
-test "every pupil gets a start in the first blank, and the same puzzle without one" with scenarios {
+test "from a weak seed, every pupil gets a start, and the same puzzle without one" with scenarios {
   (list, seed, grade, dealt) = each(
     (
       "Ada\nBen\nCleo: medium\n",
@@ -154,16 +158,18 @@ test "every pupil gets a start in the first blank, and the same puzzle without o
   with_tool(() => {
     expect run_class(list, "--seed {seed} --grade {grade}") == report
     expect run_class(list, "--seed {seed} --grade {grade} --start") == report
-    sheets = pages_in(class_file(seed, "sheets") else panic("there are no sheets"))
-    expect sheets.split_text("<svg ").list()[1..].map(page => filled_in(page).map(it => it.0))
-      == [[0], [0], [0]]
+    expect filled_in_sheets(seed).map(filled => filled.map(it => it.0)) == [[0], [0], [0]]
   })
 }
 
 test "a random class is medium, and can be dealt again from its first number" with scenarios {
   with_tool(() => {
     outcomes = List.filled_by(3, _ => run_class("Ada\nBen", ""))
-    seeds = outcomes.filter_map(it => it.stdout.lines()[0].trim_prefix("Ada: medium no. ").to_int())
+    seeds = outcomes.map(outcome => seed_saved_by(outcome))
+    for at, seed in seeds {
+      expect outcomes[at].stdout.lines()[0] == "Ada: medium no. {seed}"
+    }
+
     expect Set.of(seeds).size == 3 and seeds.all(seed => 0 <= seed < 1_000_000)
     expect run_class("Ada\nBen", "-s {seeds[0]}") == outcomes[0]
   })
@@ -174,8 +180,7 @@ test "a random class's seed isn't weak at the first pupil's grade, so it's their
   with_tool(() => {
     for _ in 0..40 {
       outcome = run_class("Ada: medium", "-g easy")
-      number = outcome.stdout.lines()[0].trim_prefix("Ada: medium no. ")
-      seed = number.to_int() else panic("nothing was dealt")
+      seed = seed_saved_by(outcome)
       expect outcome == report_of(seed, ["Ada: medium no. {seed}"])
       expect not seasoned_pupil.finds_weak(seed, :medium)
     }
@@ -231,10 +236,6 @@ test "--start fills in a year for each pupil, and changes nothing else of a clas
 
     sheets = pages_in(class_file(97, "sheets") else panic("there are no sheets"))
     expect sheets == pages_by_hand("sheet --start", pupils)
-    expect sheets.split_text("<svg ").list()[1..].map(page => filled_in(page))
-      == [[(0, "769")], [(0, "742")], [(0, "473")]]
-
-    outcome = run_class("Ada\n\tHard\n", "--seed 97 --start")
-    expect outcome.exit_code == 2 and outcome.stdout == "" and outcome.stderr.contains("line 2")
+    expect filled_in_sheets(97) == [[(0, "769")], [(0, "742")], [(0, "473")]]
   })
 }

@@ -2,7 +2,7 @@
 import file_details
 import server/scenarios { main_host, read_file, run_command, write_file }
 import ./class_command { class_file, parts, run_class }
-import ./main { with_tool }
+import ./main { expect_failure, with_tool }
 
 fn saved_class() -> List<Text?> { parts.map(part => class_file(7, part)) }
 
@@ -26,14 +26,13 @@ test "no sheets are left if the answers or the keys can't be saved" with scenari
   with_tool(() => {
     write_file("set/class-7-sheets.html", "old")
     write_file("set/class-7-{part}.html/in-the-way", "")
-    outcome = run_class("Ada", "-s 7")
-    expect outcome.exit_code == 1 and outcome.stdout == ""
-    expect outcome.stderr.contains("class-7-{part}.html")
+    expect_failure(run_class("Ada", "-s 7"), 1, "class-7-{part}.html")
     expect class_file(7, "sheets") is none
   })
 }
 
-test "nor are any that an earlier run left in its draft" with scenarios {
+test "sheets that an earlier run left in the stand-in are emptied, even if this run fails"
+    with scenarios {
   with_tool(() => {
     write_file("set/.class-7-sheets.draft", "old")
     write_file("set/class-7-keys.html/in-the-way", "")
@@ -42,37 +41,36 @@ test "nor are any that an earlier run left in its draft" with scenarios {
   })
 }
 
-test "nothing changes if the earlier sheets can't be replaced" with scenarios {
-  is_folder = each(true, false)
+type Obstacle = folder | read_only | link
+
+test "nothing changes if the earlier sheets are a folder, only for reading, or a link"
+    with scenarios {
+  obstacle = each(Obstacle.all)
+  sheets: Path = "set/class-7-sheets.html"
   with_tool(() => {
     _ = run_class("Ada", "-s 7")
-    main_host().run_function(() => {
-      if is_folder {
-        io.remove("set/class-7-sheets.html")
-        io.make_folders("set/class-7-sheets.html")
-      } else {
-        file_details.chmod("set/class-7-sheets.html", 0o444)
+    main_host().run_function(() => match obstacle {
+      :folder => {
+        io.remove(sheets)
+        io.make_folders(sheets)
+      }
+      :read_only => file_details.chmod(sheets, 0o444)
+      :link => {
+        io.rename(sheets, "set/kept.html")
+        file_details.make_symlink("kept.html", sheets)
       }
     })
 
     before = saved_class()
-    outcome = run_class("Ben", "-s 7")
-    expect outcome.exit_code == 1 and outcome.stdout == "" and saved_class() == before
-    expect run_command("class taken pupils.txt").exit_code == 1
+    expect_failure(run_class("Ben", "-s 7"), 1, "class-7-sheets.html")
+    expect saved_class() == before
   })
 }
 
-test "nothing changes if they're a link, whose permissions couldn't be kept" with scenarios {
+test "class exits with 1 if it can't make its folder" with scenarios {
   with_tool(() => {
-    _ = run_class("Ada", "-s 7")
-    main_host().run_function(() => {
-      io.rename("set/class-7-sheets.html", "set/kept.html")
-      file_details.make_symlink("kept.html", "set/class-7-sheets.html")
-    })
-
-    before = saved_class()
-    outcome = run_class("Ben", "-s 7")
-    expect outcome.exit_code == 1 and outcome.stdout == "" and saved_class() == before
+    write_file("pupils.txt", "Ben")
+    expect_failure(run_command("class taken pupils.txt"), 1, "taken")
   })
 }
 
@@ -111,15 +109,6 @@ fn mode_of(path: Path) -> Int? {
 
 fn names_in(folder: Path) -> List<Text> { main_host().run_function(() => io.list_names(folder)) }
 
-test "a class's private files are still private after it's run again" with scenarios {
-  with_tool(() => {
-    _ = run_class("Ada", "-s 7")
-    for part in parts { set_mode("set/class-7-{part}.html", 0o600) }
-    expect run_class("Ben", "-s 7").exit_code == 0
-    for part in parts { expect mode_of("set/class-7-{part}.html") == 0o600 }
-  })
-}
-
 // The owner can always read and write, or the file wouldn't be replaced.
 type Mode = Int where 0o600 <= it <= 0o777
 
@@ -136,18 +125,20 @@ test "every file that's replaced keeps its own permissions" (modes: [Mode; 3]) w
 }
 
 test "whatever fails, private sheets are still private after the next run" with scenarios {
+  command = "class set pupils.txt -s 7 -g easy"
   with_tool(() => {
-    _ = run_class("Ada", "-s 7 -g easy")
+    write_file("pupils.txt", "Ada")
+    _ = run_command(command)
     set_mode("set/class-7-sheets.html", 0o600)
     main_host().run_function(() => io.sync("set/class-7-sheets.html"))
 
-    _ = simulate(() => run_command("class set pupils.txt -s 7 -g easy"))
+    _ = simulate(() => run_command(command))
     for name in names_in("set") {
       has_sheets = read_file("set/{name}") is some(file) and file.contains("Sheets for class")
       if has_sheets { expect mode_of("set/{name}") == 0o600 }
     }
 
-    expect run_command("class set pupils.txt -s 7 -g easy").exit_code == 0
+    expect run_command(command).exit_code == 0
     expect mode_of("set/class-7-sheets.html") == 0o600
     expect names_in("set") == parts.map(part => "class-7-{part}.html")
   })

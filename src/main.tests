@@ -18,6 +18,30 @@ pub fn filled_in(page: Str) -> List<(Int, Text)> {
   found
 }
 
+// Returns the seed in the name of the last file that a command says it saved.
+pub fn seed_saved_by(outcome: CommandResult) -> Seed {
+  lines = outcome.stdout.lines()
+  lines[lines.size - 1].split('-').list()[1].to_int() else panic("nothing was saved")
+}
+
+// Returns what a command prints about the files that it saved.
+pub fn saved(names: [Text]) -> Text { names.map(name => "saved {name}\n").join("") }
+
+// `stem` is a grade and a number, as in "hard-7".
+fn saved_pair(stem: Str) -> Text { saved(["{stem}-key.svg", "{stem}-sheet.svg"]) }
+
+// Expects the sheet and the key at `stem` to be what `sheet` and `key` print with these options.
+fn expect_pair(stem: Str, options: Str) {
+  for page in ["sheet", "key"] {
+    expect read_file("{stem}-{page}.svg") == run_command("{page} {options}").stdout
+  }
+}
+
+pub fn expect_failure(outcome: CommandResult, exit_code: Int, complaint: Str = "") {
+  expect outcome.exit_code == exit_code and outcome.stdout == ""
+  expect outcome.stderr != "" and outcome.stderr.contains(complaint)
+}
+
 // The command line
 
 test "help is printed for the program, and for each command" with scenarios {
@@ -48,8 +72,7 @@ test "a wrong command line exits with 2" with scenarios {
       "sheet --seed 7 --start 613",
       "sheet --seed 7 --start=613",
     ] {
-      outcome = run_command(arguments)
-      expect outcome.exit_code == 2 and outcome.stdout == "" and outcome.stderr != ""
+      expect_failure(run_command(arguments), 2)
     }
   })
 }
@@ -79,14 +102,13 @@ test "key prints the key to the same puzzle" with scenarios {
 test "save makes the folder, and writes a sheet and its key" with scenarios {
   with_tool(() => {
     expect run_command("save class/7b -s 7 -g hard")
-      == CommandResult { stdout: "saved hard-7-key.svg\nsaved hard-7-sheet.svg\n" }
-    expect read_file("class/7b/hard-7-sheet.svg") == run_command("sheet -s 7 -g hard").stdout
-    expect read_file("class/7b/hard-7-key.svg") == run_command("key -s 7 -g hard").stdout
+      == CommandResult { stdout: saved_pair("hard-7") }
+    expect_pair("class/7b/hard-7", "-s 7 -g hard")
   })
 }
 
 test "a saved pair matches, and its mistake doesn't give itself away" with scenarios {
-  (grade, seed, giveaway) = each(
+  (grade, seed, old_mistake) = each(
     ("medium", 27, "by five years at most"),
     ("hard", 6, "by five years at most"),
     ("easy", 95, "Twenty years after King Kenric was crowned, King Osmund died."),
@@ -102,13 +124,9 @@ test "a saved pair matches, and its mistake doesn't give itself away" with scena
   )
   with_tool(() => {
     (name, choice) = ("{grade}-{seed}", "--seed {seed} --grade {grade}")
-    expect run_command("save puzzles {choice}")
-      == CommandResult { stdout: "saved {name}-key.svg\nsaved {name}-sheet.svg\n" }
-    expect read_file("puzzles/{name}-sheet.svg") == run_command("sheet {choice}").stdout
-
-    key_page = run_command("key {choice}").stdout
-    expect read_file("puzzles/{name}-key.svg") == key_page
-    expect not key_page.contains(giveaway)
+    expect run_command("save puzzles {choice}") == CommandResult { stdout: saved_pair(name) }
+    expect_pair("puzzles/{name}", choice)
+    expect not run_command("key {choice}").stdout.contains(old_mistake)
   })
 }
 
@@ -120,15 +138,10 @@ test "--start fills in one blank of a saved or printed sheet, and leaves its key
     ("-s 22 --start -g hard", "hard-22", "615"),
   )
   with_tool(() => {
-    expect run_command("save puzzles {options}")
-      == CommandResult { stdout: "saved {name}-key.svg\nsaved {name}-sheet.svg\n" }
-    page = run_command("sheet {options}").stdout
-    expect read_file("puzzles/{name}-sheet.svg") == page
-    expect filled_in(page) == [(0, Text(year))]
-
-    plain_key = run_command("key {options.replace("--start", "")}")
-    expect read_file("puzzles/{name}-key.svg") == plain_key.stdout
-    expect run_command("key {options}") == plain_key
+    expect run_command("save puzzles {options}") == CommandResult { stdout: saved_pair(name) }
+    expect_pair("puzzles/{name}", options)
+    expect filled_in(run_command("sheet {options}").stdout) == [(0, Text(year))]
+    expect run_command("key {options}") == run_command("key {options.replace("--start", "")}")
   })
 }
 
@@ -139,8 +152,7 @@ test "save replaces files of the same name, and leaves others alone" with scenar
     }
 
     expect run_command("save out -s 7 -g easy").exit_code == 0
-    expect read_file("out/easy-7-sheet.svg") == run_command("sheet -s 7 -g easy").stdout
-    expect read_file("out/easy-7-key.svg") == run_command("key -s 7 -g easy").stdout
+    expect_pair("out/easy-7", "-s 7 -g easy")
     expect read_file("out/easy-8-key.svg") == "old"
   })
 }
@@ -148,35 +160,29 @@ test "save replaces files of the same name, and leaves others alone" with scenar
 test "no sheet is saved if its key can't be" with scenarios {
   with_tool(() => {
     write_file("out/easy-7-key.svg/in-the-way", "")
-    outcome = run_command("save out -s 7 -g easy")
-    expect outcome.exit_code == 1 and outcome.stdout == ""
+    expect_failure(run_command("save out -s 7 -g easy"), 1, "easy-7-key.svg")
     expect read_file("out/easy-7-sheet.svg") is none
   })
 }
 
 test "save exits with 1 if it can't write" with scenarios {
   options = each("", "--seed 0")
-  with_tool(() => {
-    outcome = run_command("save taken {options}")
-    expect outcome.exit_code == 1 and outcome.stdout == "" and outcome.stderr.contains("taken")
-  })
+  with_tool(() => expect_failure(run_command("save taken {options}"), 1, "taken"))
 }
 
 // Random numbers
 
 test "a random puzzle can be made again from its number" with scenarios {
   with_tool(() => {
-    seed = run_command("save out").stdout.split('-').list()[1]
-    expect read_file("out/medium-{seed}-sheet.svg") == run_command("sheet -s {seed}").stdout
-    expect read_file("out/medium-{seed}-key.svg") == run_command("key -s {seed}").stdout
+    seed = seed_saved_by(run_command("save out"))
+    expect_pair("out/medium-{seed}", "-s {seed}")
   })
 }
 
 test "random puzzles differ, and their numbers are below a million" with scenarios {
   with_tool(() => {
-    seeds =
-      List.filled_by(20, _ => run_command("save out -g easy").stdout.split('-').list()[1].to_int())
-    expect seeds.all(seed => seed is some(0..=999_999)) and Set.of(seeds).size == 20
+    seeds = List.filled_by(20, _ => seed_saved_by(run_command("save out -g easy")))
+    expect seeds.all(seed => 0 <= seed < 1_000_000) and Set.of(seeds).size == 20
   })
 }
 
@@ -185,8 +191,7 @@ test "no number that save picks is one that the pupil finds weak" with scenarios
   with_tool(() => {
     for _ in 0..100 {
       outcome = run_command("save out -g {grade.name} {option}")
-      seed = outcome.stdout.split('-').list()[1].to_int() else panic("nothing was saved")
-      expect not seasoned_pupil.finds_weak(seed, grade)
+      expect not seasoned_pupil.finds_weak(seed_saved_by(outcome), grade)
       expect outcome.stderr == ""
     }
   })
@@ -194,18 +199,22 @@ test "no number that save picks is one that the pupil finds weak" with scenarios
 
 // Weak numbers that are asked for
 
-fn warning_about(puzzle_name: Str) -> Text {
-  "historian: {puzzle_name} is weak, since its scraps hint at the answer\n"
+fn hint_warning(label: Str) -> Text {
+  "historian: {label} is weak, since its scraps hint at the answer\n"
+}
+
+fn start_warning(label: Str) -> Text {
+  "historian: {label} has no year filled in, since it would give too much away\n"
 }
 
 test "a number with a ruler hint can be asked for, but only key is silent about it" with scenarios {
   seed = each(14, 371)
   made = chronicle.compose(seed, :medium)
   (page, key_page) = (sheet.draw(made.handout()).xml(), key.draw(made).xml())
-  (name, warning) = ("medium-{seed}", warning_about("medium no. {seed}"))
+  (name, warning) = ("medium-{seed}", hint_warning("medium no. {seed}"))
   with_tool(() => {
     expect run_command("save puzzles --seed {seed} --grade medium")
-      == CommandResult { stdout: "saved {name}-key.svg\nsaved {name}-sheet.svg\n", stderr: warning }
+      == CommandResult { stdout: saved_pair(name), stderr: warning }
     expect read_file("puzzles/{name}-sheet.svg") == page
     expect read_file("puzzles/{name}-key.svg") == key_page
     expect run_command("sheet -s {seed}") == CommandResult { stdout: page, stderr: warning }
@@ -220,53 +229,37 @@ test "sheet warns of just the numbers in which the pupil sees a ruler hint" with
   (grade, first) = (each(Grade.all), each(0..4) * 50)
   with_tool(() => {
     for seed in first..first + 50 {
-      warning = warning_about("{grade.name} no. {seed}")
+      warning = hint_warning("{grade.name} no. {seed}")
       expect run_command("sheet -s {seed} -g {grade.name}").stderr
         == if seasoned_pupil.sees_ruler_hint(seed, grade) { warning } else { "" }
     }
   })
 }
 
+// Easy no. 562 has a year that's far from the start. In the others, the first blank's year would
+// expose the mistake, and a year in any other blank would point to it.
 test "a sheet that can have no start is left as it is, and the teacher is told" with scenarios {
-  command = each("sheet", "save set") + " -s 102 -g hard"
-  notice = "historian: hard no. 102 has no year filled in, since it would give too much away\n"
-  with_tool(() => {
-    plain = run_command(command)
-    saved = read_file("set/hard-102-sheet.svg")
-    expect plain.stderr == ""
-    expect run_command("{command} --start")
-      == CommandResult { stdout: plain.stdout, stderr: notice }
-    expect read_file("set/hard-102-sheet.svg") == saved
-  })
-}
-
-test "a start never moves from the first blank, which would point to the mistake" with scenarios {
-  (grade, seed) = each(("easy", 117), ("easy", 219), ("easy", 562), ("medium", 347), ("hard", 58))
+  (grade, seed) =
+    each(("easy", 117), ("easy", 219), ("easy", 562), ("medium", 347), ("hard", 58), ("hard", 102))
   (name, choice) = ("{grade}-{seed}", "--seed {seed} --grade {grade}")
+  warning = start_warning("{grade} no. {seed}")
   with_tool(() => {
-    outcome = run_command("save puzzles {choice} --start")
-    expect read_file("puzzles/{name}-sheet.svg") == run_command("sheet {choice}").stdout
-    expect outcome.exit_code == 0 and outcome.stderr.contains("{grade} no. {seed} has no year")
-    expect outcome.stdout == "saved {name}-key.svg\nsaved {name}-sheet.svg\n"
-  })
-}
+    plain = run_command("sheet {choice}")
+    expect plain.exit_code == 0 and plain.stderr == "" and filled_in(plain.stdout) == []
+    expect run_command("sheet {choice} --start") == CommandResult { ..plain, stderr: warning }
 
-test "an easy number with a year that's far from the start gets none" with scenarios {
-  with_tool(() => {
-    (plain, started) =
-      (run_command("sheet -s 562 -g easy"), run_command("sheet -s 562 -g easy --start"))
-    expect filled_in(started.stdout) == [] and started.stdout == plain.stdout
-    expect started.exit_code == 0 and started.stderr.contains("easy no. 562 has no year")
-    expect plain.stderr == ""
+    expect run_command("save plain {choice}") == CommandResult { stdout: saved_pair(name) }
+    expect run_command("save started {choice} --start")
+      == CommandResult { stdout: saved_pair(name), stderr: warning }
+    for folder in ["plain", "started"] { expect_pair("{folder}/{name}", choice) }
   })
 }
 
 test "a number that's weak in both ways gets both warnings" with scenarios {
-  notice = "historian: hard no. 185 has no year filled in, since it would give too much away\n"
   with_tool(() => {
     expect run_command("save class/7b -s 185 -g hard --start") == CommandResult {
-      stdout: "saved hard-185-key.svg\nsaved hard-185-sheet.svg\n",
-      stderr: warning_about("hard no. 185") + notice,
+      stdout: saved_pair("hard-185"),
+      stderr: hint_warning("hard no. 185") + start_warning("hard no. 185"),
     }
   })
 }
