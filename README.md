@@ -1,25 +1,39 @@
 # The Historian's One Mistake
 
-Makes chronology puzzles for pupils who are learning to check sources against each other. Each
-invents a kingdom, and tells of its reigns, voyages and buildings in scraps from a chronicle. The
-scraps can't all be true, and only one of them can be the mistake.
+This program makes puzzles for a history teacher whose pupils are learning to check sources against
+each other. It invents a kingdom, and tells of its reigns, voyages and buildings in scraps from a
+chronicle. The scraps can't all be true, and only one of them can be the mistake.
 
-The **sheet** has the scraps, and blanks for the answer and the years. The **key** names the
-mistake, draws the corrected timeline, and follows two chains of dates that clash and have only the
-false scrap in common. Each is a page in SVG, which a browser can open. With the browser's default
-margins and scale, it prints on one piece of A4 or US Letter, a little smaller on Letter. It needs
-Times New Roman, Times or Liberation Serif, since words may not fit in another font.
+The pupil's **sheet** has the scraps, and blanks for the answer and the years. The teacher's **key**
+names the mistake, draws the corrected timeline, and follows two chains of dates that clash and have
+only the false scrap in common.
 
-## Running it
+## Making a puzzle
+
+Build the program once, and then save a sheet and its key in a folder:
 
     stet build -o historian
+    ./historian save puzzles --seed 7
 
-    ./historian save puzzles                        # a random medium puzzle: its sheet and its key
-    ./historian save puzzles --seed 7 --grade hard  # hard-7-sheet.svg and hard-7-key.svg
-    ./historian sheet --seed 7 --grade easy > puzzles/sheet.svg
-    ./historian key --seed 7 --grade easy > puzzles/key.svg
+The second command prints:
 
-The grade and the seed are printed at the foot of both pages, and make the same puzzle again.
+    saved medium-7-key.svg
+    saved medium-7-sheet.svg
+
+That sheet has fourteen scraps. These three clash, and the others show that C is the mistake:
+
+> **B** The masons worked on Galwick Castle for six years.
+>
+> **C** Fourteen years after the earth shook, Galwick Castle was finished.
+>
+> **F** One year after Galwick Castle was begun, the earth shook.
+
+Open each file in a browser to print it. With the default margins and scale, a page takes one piece
+of A4 or US Letter, and is a little smaller on Letter. It needs Times New Roman, Times or Liberation
+Serif, since words may not fit in another font.
+
+The seed is the puzzle's number. Leave it out for a random puzzle, and add `--grade` to choose how
+hard it is.
 
 | Grade | Scraps | Years to work out | Scraps that it takes to show a contradiction |
 |-|-|-|-|
@@ -27,11 +41,20 @@ The grade and the seed are printed at the foot of both pages, and make the same 
 | medium (the default) | 14 | 9 | at least three |
 | hard | 18 | 12 | at least four |
 
-It exits with 2 for a wrong command line, and with 1 if it can't write.
+The grade and the number are at the foot of both pages, and make the same puzzle again. The commands
+`sheet` and `key` each write one page to standard output:
+
+    ./historian sheet --seed 7 --grade easy > puzzles/sheet.svg
+    ./historian key --seed 7 --grade easy > puzzles/key.svg
+
+The program exits with 2 for a wrong command line, and with 1 if it can't write. Files that it
+replaces keep their permissions.
 
 ## A puzzle for each pupil
+
 List 1 to 200 pupils in a UTF-8 text file, one to a line, in seating order. A name has up to 40
-characters. After a colon or a tab, a pupil may have a grade of their own, and the rest get `--grade`.
+characters. After a colon or a tab, a pupil may have a grade of their own, and the rest get
+`--grade`. Save this list as pupils.txt:
 
     Okafor, Ada: Hard
     Zoë O'Neill
@@ -39,41 +62,51 @@ characters. After a colon or a tab, a pupil may have a grade of their own, and t
 
 Then run this, or leave out `--seed` for a random class:
 
-    ./historian class puzzles pupils.txt --seed 7 --grade easy
+    ./historian class puzzles pupils.txt --seed 1 --grade easy
 
-It saves three files, and prints each pupil's grade and number, which `sheet` and `key` also take.
+It prints each pupil's grade and number, and the three files that it saved:
+
+    Okafor, Ada: hard no. 1
+    Zoë O'Neill: easy no. 1001
+    Sam: easy no. 3001
+    saved class-1-answers.html
+    saved class-1-keys.html
+    saved class-1-sheets.html
 
 | File | What it has, in the list's order |
 |-|-|
-| class-7-answers.html | each pupil's mistake, correction, chains and years, to mark from, ten pupils to a page |
-| class-7-keys.html | each pupil's key, with their name at the foot |
-| class-7-sheets.html | each pupil's sheet, with their name on its Name line |
+| class-1-answers.html | each pupil's mistake, correction, chains and years, to mark from, ten pupils to a page |
+| class-1-keys.html | each pupil's key, with their name at the foot |
+| class-1-sheets.html | each pupil's sheet, with their name on its Name line |
 
-Open a file in a browser and print it once, with the default margins and scale, on A4 or Letter.
+Open a file in a browser, and print all of its pages at once. A name needs some font that has its
+letters.
 
 No two pupils get the same puzzle, and no two within two places of each other have the same letter
-as their answer. The same list, seed and grade deal the same puzzles again, and adding a pupil at the
-end changes nobody else's.
+as their answer. The same list, seed and grade deal the same puzzles again, and adding a pupil at
+the end changes nobody else's.
 
-If the list is wrong or can't be read, it exits with 2, names the first bad line if there is one,
-and saves nothing. If it can't write, it may leave no sheets for that seed, but never ones that
-don't match the answers and the keys. Files that are replaced keep their permissions.
+If the list is wrong or can't be read, the program exits with 2, names the first bad line if there
+is one, and saves nothing. If it can't write, it may leave no sheets for that seed, but never ones
+that don't match the answers and the keys.
 
 ## A year to start them off
-Add `--start` to `sheet`, `save` or `class`, and each sheet has its first blank filled in with the
-year in which the first ruler was crowned, and says that it may be trusted:
 
-    ./historian save puzzles --seed 7 --start       # King Aldric's first blank has 613
-    ./historian class puzzles pupils.txt --start
+Add `--start` to `sheet`, `save` or `class`, and each sheet has its first blank filled in with the
+year in which the first ruler was crowned, and says that it may be trusted. Here, King Aldric's
+first blank gets 613:
+
+    ./historian save puzzles --seed 7 --start
 
 Nothing else changes, and the same seed and grade always get the same start. `key` accepts `--start`
-and ignores it.
-
-Every pupil in a class gets a start. But a weak number that you ask for may have none, as below.
+and ignores it. Every pupil in a class gets a start, but a weak number that you ask for may have
+none.
 
 ## Weak numbers
-Some sheets would hint at their answer to a pupil who has seen many. Such a number is **weak** at that
-grade. About 1 easy number in 10 is, 1 medium in 7 and 1 hard in 5. NOTES.md has the exact rules.
+
+Some sheets would hint at their answer to a pupil who has seen many. Such a number is **weak** at
+that grade. About 1 easy number in 10 is, 1 medium in 7 and 1 hard in 5. NOTES.md has the exact
+rules.
 
 | A number is weak if | Such as | If you ask for it with `--seed` |
 |-|-|-|
@@ -84,109 +117,57 @@ grade. About 1 easy number in 10 is, 1 medium in 7 and 1 hard in 5. NOTES.md has
 Those messages go to standard error, and the exit code is still 0. `key` never warns.
 
 The program never chooses a weak number. Without `--seed`, `save` picks one that isn't weak. `class`
-passes over them silently, with or without `--start`. It does so even for the seed, which still names
-the files, so mark a sheet by the number at its foot.
+passes over them silently, with or without `--start`. It does so even for the seed, which still
+names the files, so mark a sheet by the number at its foot.
 
-There are two limits. A weak number keeps its puzzle, so it can still be asked for. And subtler hints,
-such as those that take three scraps, aren't looked for.
+There are two limits. A weak number keeps its puzzle, so it can still be asked for. And subtler
+hints, such as those that take three scraps, aren't looked for.
 
-## What's proved, and what's tested
+## What's proved, and what's only tested
 
-### Checked on every run, by checks that are proved
-Every puzzle is checked as it's made, and one that fails is never printed. If the fault is a pair of
-scraps that gives the answer away, the program makes another, and for any other it would stop.
-The check (src/puzzle.stet) is **proved** to pass only a puzzle in which, in whole years:
+The proofs are about what the scraps mean, in whole years, as src/facts.stet defines it. They show
+that a puzzle has one scrap for each thing that was checked, but don't cover its English or its
+drawing. `stet prove` runs them, and `stet test --scripts` runs the tests.
 
-- No timeline at all makes every statement true.
-- The key's timeline makes all but the blamed statement true, and its correction too.
-- Those true statements give every year on the key's timeline. No other years fit them.
-- If any other statement is removed instead, there's still no timeline that fits.
-- The key has two chains. No timeline fits all the statements of either, and the false statement is
-  the only one that's in both.
-- Above the easy grade, any two statements can be true together, and at the hard grade any three.
-- Above the easy grade, no two statements compare the same two dates. "During" compares its date
-  with both ends of the span. Where two easy statements do, neither puts them in the same year.
-- Read by itself, the false statement could be true within the norms. Those are the limits that every
-  kingdom keeps, such as how long a reign can last.
+**Every puzzle is checked as it's made,** and one that fails is never printed. The program makes
+another if two scraps give the answer away, and would stop for any other fault. The check is proved
+to pass a puzzle only if all of this holds:
 
-The answer and the years are the same whether or not a pupil assumes that things end after they begin.
+- The scraps can't all be true. Without the false one the rest agree, and without any other they
+  don't.
+- The true scraps give just the years on the key's timeline, and the correction fits those years.
+- Each of the key's two chains clashes, and only the false scrap is in both.
+- Above easy, no two scraps clash or compare the same two dates. At hard, no three clash.
+- By itself, the false scrap fits the limits on a kingdom, such as how long a reign can last.
 
-With `--start`, the puzzle is checked again with the filled-in year taken on trust (src/start.stet).
-It's **proved** that:
+A sheet gets a start only if it passes that check again with the year taken on trust. It's proved
+that the year is the key's for the first crowning, and that an easy sheet with a start dates no
+ship, building or event 49 or more years after it.
 
-- The year is the first crowning's on the key's timeline.
-- Even with that year, the false statement by itself could be true within the norms.
-- Even with that year, any two statements can be true together above the easy grade, and any three at
-  the hard grade.
-- On an easy sheet, no ship, building or event is given a calendar year 49 or more years after it.
+**Every key's reasoning is checked as it's drawn,** and the program would stop if it failed. That
+check is proved to pass a chain only if each line follows from its scrap and the line above, and two
+of the lines can't both be right. If the first line supposes a year, any other year would clash too.
 
-Whenever a key is drawn, the reasoning of each chain is checked too, and the program would stop if it
-failed (src/reckoning.stet). That check is **proved** to pass only if:
+**It's proved of a class** that a list is accepted only if it has 1 to 200 pupils, and that no
+folder is made for one that's refused. Each pupil, in order, is dealt the puzzle of their grade and
+number, and can have a start. No two have the same number, and no two within two places have the
+same letter as their answer. The old sheets are removed before anything is saved, and the new ones
+come last. It's also proved that a number that's dealt or picked at random has passed the program's
+test for weakness.
 
-- Each line follows from the scrap that it quotes and the line above.
-- The first line may suppose a year instead, but then any other year would lead to the clash too.
-- The conclusion names two of the lines, which can't both be right about one date.
+**The rest of what this page promises is only tested.**
 
-### Proved of every puzzle
-- A chain's lines quote only that chain's statements.
-- A puzzle is checked against its own kingdom's years and rules.
-- There's one scrap for each checked statement, worded from it.
-- Making a puzzle never calls the random library's `between`, `chance` or `choice`, whose results may
-  change with a release of Stet. That a seed keeps its puzzle is only tested.
-
-### Proved of a class
-- Each pupil is dealt the puzzle of their grade and number, in the list's order, and the first number
-  is the seed, unless that's weak (src/dealer.stet).
-- No two pupils have the same number, and no two within two places have the same letter as their
-  answer.
-- A list is accepted only if it gives 1 to 200 pupils, and no folder is made for a list that's refused.
-
-### Proved of weak numbers
-- A number that's dealt or picked at random has passed the program's test for weakness at its grade
-  (src/weakness.stet), and every pupil who's dealt one can have a start.
-- Above easy, where that test finds no hinting pair, each "during the reign of" statement can be true
-  together with any one other, within the norms. Finding the pairs with a plain "before" or "after" is
-  only tested.
-
-### Only tested
-The proofs stop at statements and years. They don't cover the English or the drawing, and they take
-`holds` and `compares` in src/facts.stet as the meaning of a statement.
-
-- That the search always ends, with a puzzle and reasoning that pass their checks.
-- That a sentence means what its statement does. A simulated pupil (src/pupil.tests) reads every
-  form of sentence, and solves the printed sheets another way.
-- That the sheet has the right rules for counting and order of rulers, a blank for each year, and no
-  other words that could hint at the answer (src/sheet.tests).
-- That the key prints what was checked. A simulated teacher (src/teacher.tests) reads its verdict,
-  its years in red and each chain's conclusion, and measures its bars, dots and arrows against their
-  years.
-- That a seed keeps its puzzle. The scraps, their letters, the answer and the years are pinned for
-  2,600 seeds of each grade (src/pinned.tests).
-- That an easy puzzle has two scraps that clash outright, and that each grade has the numbers of
-  scraps and years in the table above.
-- That each ruler is crowned in the year that the last one died, and that the two count as one date.
-- That the norms say how long a reign, a voyage and a building can last, and that everything happens
-  in the rulers' time.
-- That a false scrap is worded as true ones are, that no form of scrap is false more often than it's
-  true, and that a scrap's letter and source are no clue. The tests count them over thousands of
-  sheets and kingdoms.
-- That where two easy scraps compare the same two dates, no word is much more often in the true one
-  or in the false one. Calendar years aren't counted.
-- That no words are painted over, or run into each other or off their scrap, box or page, in Times
-  New Roman or a font of the same widths (src/legibility.tests).
-- That a page prints whole on one piece of A4 or Letter. Only Chromium is tried (test/print.py, which
-  needs Python, and is skipped if there's no Chromium).
-- That a start is written on the first blank and changes nothing else, and that it's left out only
-  when it must be. The simulated pupil works that out for itself. Starts are pinned for 2,000 seeds of
-  each grade.
-- That the weak numbers are just those that NOTES.md says, and that `sheet` and `save` warn when they
-  should. The simulated pupil looks for the same hints in the sheets' English.
-- That a class's list is read as it should be, that its numbers are the ones that NOTES.md's
-  rule 15 gives, and that different numbers make different puzzles. Three classes of 200 are pinned.
-- That a class's sheets and keys are those of `sheet` and `key` with just a name added, and that its
-  answers agree with its keys and follow its sheets' blanks.
-- That a class's files print a page to a piece of paper, and that names fit and stay clear of other
-  words. That's in Chromium too, with the fonts at hand. A name needs some font that has its letters.
-- That a crash, a power cut, a failing disk or a second run leaves no sheets that don't match,
-  and that replaced files keep their permissions.
-- The command line, saving, and the exit code when output is lost.
+- A simulated pupil reads the sheets' English and solves them another way. That tests that the words
+  mean what was checked, that the test for weakness finds the right numbers, and that a start is
+  left out only when it must be. A simulated teacher reads the keys and measures their pictures.
+- Tests count over thousands of sheets that a scrap's wording, letter and source are no clue,
+  leaving calendar years aside. They also cover the limits on a kingdom, the counts in the table of
+  grades, and that the search for a puzzle ends.
+- That a number keeps its puzzle is tested for 2,600 numbers of each grade, and its start for 2,000.
+  Classes of 200 are tested to keep their puzzles, and to have no two alike.
+- Tests measure that words fit and stay clear of each other, in Times New Roman or a font of the
+  same widths. Printing and pupils' names are tried only in Chromium, with the fonts at hand. That
+  test needs Python, and is skipped if there's no Chromium.
+- Tests cover the command line, reading a list, and that a class's pages are those of its puzzles.
+  They simulate a crash, a power cut, a failing disk and a second run, to see that no sheets are
+  left that don't match and that files keep their permissions.

@@ -90,6 +90,17 @@ test "class exits with 2 for a bad list or none, and doesn't even make the folde
 
 // Dealing
 
+test "the class in README.md is dealt as it shows" with scenarios {
+  with_tool(() => {
+    expect run_class("Okafor, Ada: Hard\nZoë O'Neill\nSam\n", "--seed 1 --grade easy")
+      == report_of(1, [
+        "Okafor, Ada: hard no. 1",
+        "Zoë O'Neill: easy no. 1001",
+        "Sam: easy no. 3001",
+      ])
+  })
+}
+
 test "class names each pupil's puzzle, and a longer list changes none of them" with scenarios {
   six: List<Text> = [
     "Ada: medium no. 19",
