@@ -130,8 +130,8 @@ that a puzzle has one scrap for each thing that was checked, but don't cover its
 drawing. `stet prove` runs them, and `stet test --scripts` runs the tests.
 
 **Every puzzle is checked as it's made,** and one that fails is never printed. The program makes
-another if two scraps give the answer away, and would stop for any other fault. The check is proved
-to pass a puzzle only if all of this holds:
+another if two scraps about the same two dates would give the answer away, and would stop for any
+other fault. The check is proved to pass a puzzle only if all of this holds:
 
 - The scraps can't all be true. Without the false one the rest agree, and without any other they
   don't.
@@ -151,9 +151,8 @@ of the lines can't both be right. If the first line supposes a year, any other y
 **It's proved of a class** that a list is accepted only if it has 1 to 200 pupils, and that no
 folder is made for one that's refused. Each pupil, in order, is dealt the puzzle of their grade and
 number, and can have a start. No two have the same number, and no two within two places have the
-same letter as their answer. The old sheets are removed before anything is saved, and the new ones
-come last. It's also proved that a number that's dealt or picked at random has passed the program's
-test for weakness.
+same letter as their answer. It's also proved that a number that's dealt or picked at random has
+passed the program's test for weakness.
 
 **The rest of what this page promises is only tested.**
 
